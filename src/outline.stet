@@ -1,0 +1,66 @@
+// Groups lines into blocks by their braces. It doesn't know what the statements mean.
+import ./lines { Line, Mistake }
+
+// This is far beyond any real rig, and keeps a damaged file from overflowing the stack.
+pub const max_nesting = 1000
+
+pub data Block { open: Line, items: List<Item>, close: Line }
+pub type Item = line(Line) | block(Block)
+
+// A position in the source, at the start of a line.
+pub data Cursor { source: Str, at: Size, line_number: Int = 0 } where at <= source.size
+
+fn Cursor.next_line(edit self) -> Line? {
+  rest = @source[@at..]
+  if rest.is_empty() { return none }
+  size = if rest.find('\n') is some(end) { end + 1 } else { rest.size }
+  @at += size
+  @line_number += 1
+  Line(rest[..size], @line_number)
+}
+
+pub fn too_deep(line: Line) -> Mistake {
+  line.mistake("parts are nested more than {max_nesting} deep")
+}
+
+// Reads the rest of the item that begins with `first`, which is inside `depth` blocks.
+fn Cursor.finish_item(edit self, take first: Line, depth: Int) -> Item {
+  braces = first.words.count(word => word.text is "\{" | "}")
+  if braces == 0 { return :line(first) }
+  if first.word_texts() == ["}"] { fail first.mistake("this } closes nothing") }
+  if braces > 1 or first.word(first.words.size - 1) != "\{" {
+    fail first.mistake("a \{ has to end its line, and a } needs a line of its own")
+  }
+
+  if depth >= max_nesting { fail too_deep(first) }
+  var items = List<Item>()
+  loop {
+    line = @next_line() else fail first.mistake("this \{ is never closed")
+    if line.word_texts() == ["}"] { return :block(Block { open: first, items, close: line }) }
+    items.push(@finish_item(line, depth + 1))
+  }
+}
+
+// Reads a line or a whole block. Returns none at the end of the source.
+pub fn Cursor.next_item(edit self) -> Item? {
+  first = try @next_line()
+  @finish_item(first, 0)
+}
+
+fn Block.write(self, edit text: Text) {
+  text.add(@open.text())
+  for item in @items {
+    match item {
+      :line(line) => text.add(line.text())
+      :block(block) => block.write(edit text)
+    }
+  }
+
+  text.add(@close.text())
+}
+
+pub fn Block.text(self) -> Text {
+  var text = ""
+  @write(edit text)
+  text
+}
