@@ -1,0 +1,10 @@
+// Poses, and how to compare them. Lengths are in meters, and angles are in radians.
+import vectors
+import extra/space
+
+pub type Vector = vectors.Vec3<F64>
+pub type Turn = space.Quat<F64>
+pub type Pose = space.Pose<F64>
+
+// Returns the angle of the smallest rotation from one direction to the other.
+pub fn angle_between(a: Turn, b: Turn) -> F64 { a.inverse().times(b).to_rotation_vector().length() }

@@ -1,0 +1,128 @@
+// Reads the numbers on a line, with their units.
+import math { pi }
+import ./lines { Line }
+
+pub type Dimension = length | angle
+
+// `scale` is the unit's size in meters or radians.
+pub table Unit | symbol: Str | dimension: Dimension | scale: F64 {
+  meter        | "m"         | :length              | 1.0
+  centimeter   | "cm"        | :length              | 0.01
+  millimeter   | "mm"        | :length              | 0.001
+  micrometer   | "um"        | :length              | 0.000001
+  inch         | "in"        | :length              | 0.0254
+  foot         | "ft"        | :length              | 0.3048
+  degree       | "deg"       | :angle               | pi / 180.0
+  radian       | "rad"       | :angle               | 1.0
+  milliradian  | "mrad"      | :angle               | 0.001
+}
+
+// Up to this many meters or radians, a float's rounding is well under the finest tolerance. Far
+// beyond it, a part could move by a visible amount and still compare as equal.
+const max_value = 1_000_000.0
+
+pub data Number {
+  word: Size,  // Its position among the line's words.
+  value: F64,  // In meters or radians, if it has a unit.
+  scale: F64,  // The size of the unit that it's written in, or 1.
+}
+
+const letters = ascii_set_where(c => c is 'a'..='z' | 'A'..='Z')
+
+// Splits a word such as "1.5mm" into its number and its unit, which may be empty.
+fn split_unit(word: Str) -> (Str, Str) {
+  var end = word.size
+  while end > 0 and letters.has(word[end - 1]) { end -= 1 }
+  (word[..end], word[end..])
+}
+
+// A position among a line's words.
+pub type Reader { line: read Line, at: Size }
+
+pub fn Reader.after_keyword(line: Line) -> Reader { Reader { line, at: 1 } }
+
+fn Reader.expected(self, what: Str) -> lines.Mistake {
+  found = if @line.word(@at) is some(word) { "\"{word}\"" } else { "the end of the line" }
+  @line.mistake("expected {what}, but found {found}")
+}
+
+// Reads a word that `find` knows. `what` names such words, for the message if it's another.
+pub fn Reader.choice<T>(edit self, what: Str, find: fn(Str) -> T?) -> T {
+  word = @line.word(@at) else fail @expected(what)
+  choice = find(word) else fail @expected(what)
+  @at += 1
+  choice
+}
+
+pub fn Reader.end(self) {
+  if @at < @line.words.size { fail @expected("the end of the line") }
+}
+
+// A number whose unit hasn't been applied yet.
+data Written { word: Size, amount: F64, symbol: Text? }
+
+fn Reader.written(edit self) -> Written {
+  word = @at
+  (digits, joined_symbol) = split_unit(@line.word(word) else fail @expected("a number"))
+  amount = digits.to_float() else fail @expected("a number")
+  @at += 1
+  if not joined_symbol.is_empty() { return Written { word, amount, symbol: joined_symbol } }
+  if @line.word(@at) is some(symbol) and split_unit(symbol).0.is_empty() {
+    @at += 1
+    return Written { word, amount, symbol }
+  }
+
+  Written { word, amount, symbol: none }
+}
+
+fn Reader.scaled(self, written: Written, scale: F64) -> Number {
+  value = written.amount * scale
+  if not (value.abs() <= max_value) {
+    fail @line.mistake("{@line.words[written.word].text} is too large")
+  }
+
+  Number { word: written.word, value, scale }
+}
+
+fn Reader.unit(self, symbol: Str, dimension: Dimension) -> Unit {
+  units = Unit.all.filter(unit => unit.dimension == dimension)
+  units.first_where(unit => unit.symbol == symbol) else {
+    choices = units.map(unit => unit.symbol).join(", ")
+    fail @line.mistake("\"{symbol}\" isn't a unit of {dimension.name} ({choices})")
+  }
+}
+
+// Reads numbers that have no unit.
+pub fn Reader.plain(edit self, count: Size) -> List<Number> {
+  var numbers = List<Number>()
+  for _ in 0..count {
+    written = @written()
+    if written.symbol is some(symbol) {
+      fail @line.mistake("expected a number with no unit, but found \"{symbol}\"")
+    }
+
+    numbers.push(@scaled(written, 1.0))
+  }
+
+  numbers
+}
+
+// Reads numbers that each have a unit, or that share one at the end.
+pub fn Reader.measures(edit self, count: Size, dimension: Dimension) -> List<Number> {
+  require count > 0
+
+  var all = List<Written>()
+  for _ in 0..count { all.push(@written()) }
+
+  shares_unit = all[..count - 1].all(written => written.symbol is none)
+  var numbers = List<Number>()
+  for at, written in all {
+    symbol = all[if shares_unit { count - 1 } else { at }].symbol else fail @line.mistake(
+      "a unit is missing: write one after each number, or one after them all"
+    )
+
+    numbers.push(@scaled(written, @unit(symbol, dimension).scale))
+  }
+
+  numbers
+}
