@@ -8,3 +8,8 @@ pub type Pose = space.Pose<F64>
 
 // Returns the angle of the smallest rotation from one direction to the other.
 pub fn angle_between(a: Turn, b: Turn) -> F64 { a.inverse().times(b).to_rotation_vector().length() }
+
+pub data Tolerance { distance: F64, angle: F64 }
+
+// This is 0.001 mm and 0.0001 deg.
+pub const default_tolerance = Tolerance { distance: 0.000001, angle: F64(0.0001).to_radians() }

@@ -1,0 +1,71 @@
+// The top level of a file: its tolerance, its assemblies and its one vehicle.
+import ./geometry { Tolerance, default_tolerance }
+import ./lines { Line, Mistake }
+import ./numbers { Reader }
+import ./outline { Block, Cursor }
+
+// A top-level block, and the bytes of the source that it was read from.
+pub data Section { block: Block, start: Size, end: Size }
+
+pub type Description {
+  pub readonly source: Text,
+  pub readonly tolerance: Tolerance,
+  pub readonly assemblies: List<Section>,
+  pub readonly vehicle: Section,
+}
+
+const byte_order_mark = "\u{feff}"
+
+// In meters or radians. Anything finer would be lost in the rounding of floats.
+const finest_tolerance = 1e-9
+
+fn read_tolerance(line: Line) -> Tolerance {
+  var reader = Reader.after_keyword(line)
+  distance = reader.measures(1, :length)[0].value
+  angle = reader.measures(1, :angle)[0].value
+  reader.end()
+
+  // The factor lets the limit itself be written in any unit, however that rounds.
+  if min(distance, angle) < finest_tolerance * 0.999999 {
+    fail line.mistake("a tolerance has to be at least 1e-9 m and 1e-9 rad")
+  }
+
+  Tolerance { distance, angle }
+}
+
+fn unknown_statement(line: Line) -> Mistake {
+  line.mistake(`expected "vehicle NAME {", "assembly NAME {" or "tolerance LENGTH ANGLE"`)
+}
+
+pub fn Description.read(source: Str) -> Description {
+  first = if source.starts_with(byte_order_mark) { byte_order_mark.size } else { 0 }
+  var cursor = Cursor { source, at: first }
+  var tolerance: Tolerance? = none, assemblies = List<Section>(), vehicle: Section? = none
+  loop {
+    start = cursor.at
+    item = cursor.next_item() else break
+    match take item {
+      :line(line) => {
+        keyword = line.word(0) else continue
+        if keyword != "tolerance" { fail unknown_statement(line) }
+        if tolerance is not none { fail line.mistake("the tolerance is given twice") }
+        tolerance = read_tolerance(line)
+      }
+      :block(block) => match block.open.word_texts() {
+        ["assembly", _, _] => assemblies.push(Section { block, start, end: cursor.at })
+        ["vehicle", _, _] => {
+          if vehicle is not none { fail block.open.mistake("a file describes only one vehicle") }
+          vehicle = Section { block, start, end: cursor.at }
+        }
+        else => fail unknown_statement(block.open)
+      }
+    }
+  }
+
+  found = vehicle else fail Mistake {
+    line_number: max(cursor.line_number, 1),
+    message: "the file has no vehicle",
+  }
+
+  Description { source, tolerance: tolerance else default_tolerance, assemblies, vehicle: found }
+}
