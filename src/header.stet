@@ -1,0 +1,33 @@
+// The line that opens a part's block.
+import ./lines { Line }
+
+// The names of a part's ancestors from the top down, and then its own.
+pub type PartPath = List<Text>
+
+pub data Header { kind: Text, name: Text }
+
+const name_bytes = ascii_set_where(c => c is 'a'..='z' | 'A'..='Z' | '0'..='9' | '_' | '-' | '.')
+
+// A name can't start with a dash, which would make it an option on the command line.
+pub fn read_name(line: Line, word: Str) -> Text {
+  if word.skip(0, name_bytes) < word.size or word.starts_with("-") {
+    fail line.mistake("\"{word}\" isn't a name: use ASCII letters, digits, _, . and inner dashes")
+  }
+
+  word
+}
+
+pub fn split_path(text: Str) -> PartPath { text.split('/').map(name => copy name) }
+
+fn read_kind(line: Line, word: Str) -> Text {
+  if word is "vehicle" | "assembly" | "tolerance" | "position" | "rotation" {
+    fail line.mistake("\"{word}\" can't open a block here")
+  }
+
+  read_name(line, word)
+}
+
+pub fn Header.read(line: Line) -> Header {
+  [kind, name, _] = line.word_texts() else fail line.mistake(`expected "KIND NAME {"`)
+  Header { kind: read_kind(line, kind), name: read_name(line, name) }
+}

@@ -1,0 +1,51 @@
+// A vehicle with every part's place on it worked out.
+import ./description { Description }
+import ./geometry { Pose }
+import ./header { PartPath, read_name, split_path }
+import ./parts { Part, build_vehicle }
+
+pub data Placed { part: Frozen<Part>, on_vehicle: Pose }
+
+pub type Rig {
+  pub readonly description: Description,
+  // The vehicle itself is the first of these, and each parent comes before its children.
+  pub readonly parts: Map<PartPath, Placed>,
+}
+
+pub type LookupError = unknown(name: Text) | ambiguous(name: Text, matches: List<PartPath>)
+
+fn place(placed: Placed, path: PartPath, edit all: Map<PartPath, Placed>) {
+  all[path] = placed
+  for name, part in placed.part.children {
+    on_vehicle = placed.on_vehicle.times(part.local_pose())
+    place(Placed { part, on_vehicle }, path + [name], edit all)
+  }
+}
+
+pub fn Rig.read(source: Str) -> Rig {
+  description = Description.read(source)
+  open = description.vehicle.block.open
+  vehicle = Placed { part: Frozen.of(build_vehicle(description)), on_vehicle: Pose.identity() }
+  var parts = Map<PartPath, Placed>()
+  place(vehicle, [read_name(open, open.words[1].text)], edit parts)
+  Rig { description, parts }
+}
+
+// Finds a part by its whole path, or else by an end of its path that no other part shares.
+pub fn Rig.find(self, name: Str) -> PartPath {
+  names = split_path(name)
+  if @parts.has(names) { return names }
+  matches = @parts.keys().filter(path => path.last_items(names.size) == names)
+  if matches.is_empty() { fail LookupError.unknown(name) }
+  if matches.size > 1 { fail LookupError.ambiguous(name, matches) }
+  matches[0]
+}
+
+pub fn Rig.get(self, path: [Text]) -> read Placed {
+  @parts.get(path) else panic("the path is one of this rig's")
+}
+
+// Returns where a part is, and how it's turned, along the axes of `reference`.
+pub fn Rig.relative_pose(self, part: [Text], reference: [Text]) -> Pose {
+  @get(reference).on_vehicle.inverse().times(@get(part).on_vehicle)
+}
