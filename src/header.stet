@@ -4,7 +4,9 @@ import ./lines { Line }
 // The names of a part's ancestors from the top down, and then its own.
 pub type PartPath = List<Text>
 
-pub data Header { kind: Text, name: Text }
+pub type Header =
+  | part(kind: Text, name: Text, origin: PartPath?)  // `origin` is the path after "uses".
+  | override(name: Text)
 
 const name_bytes = ascii_set_where(c => c is 'a'..='z' | 'A'..='Z' | '0'..='9' | '_' | '-' | '.')
 
@@ -20,7 +22,7 @@ pub fn read_name(line: Line, word: Str) -> Text {
 pub fn split_path(text: Str) -> PartPath { text.split('/').map(name => copy name) }
 
 fn read_kind(line: Line, word: Str) -> Text {
-  if word is "vehicle" | "assembly" | "tolerance" | "position" | "rotation" {
+  if word is "vehicle" | "assembly" | "tolerance" | "position" | "rotation" | "omit" {
     fail line.mistake("\"{word}\" can't open a block here")
   }
 
@@ -28,6 +30,12 @@ fn read_kind(line: Line, word: Str) -> Text {
 }
 
 pub fn Header.read(line: Line) -> Header {
-  [kind, name, _] = line.word_texts() else fail line.mistake(`expected "KIND NAME {"`)
-  Header { kind: read_kind(line, kind), name: read_name(line, name) }
+  match line.word_texts() {
+    ["override", name, _] => :override(read_name(line, name))
+    ["override", ..] => fail line.mistake(`expected "override NAME {"`)
+    [kind, name, _] => :part(read_kind(line, kind), read_name(line, name), none)
+    [kind, name, "uses", origin, _] =>
+      :part(read_kind(line, kind), read_name(line, name), split_path(origin))
+    else => fail line.mistake(`expected "KIND NAME {" or "KIND NAME uses ASSEMBLY {"`)
+  }
 }
