@@ -126,3 +126,40 @@ pub fn Reader.measures(edit self, count: Size, dimension: Dimension) -> List<Num
 
   numbers
 }
+
+// Returns a short spelling that's within `slack` of the amount. Only a spelling that the amount
+// very nearly equals may use all of the slack, and any other gets a quarter of it. That leaves room
+// for a later edit to recognize a round number through this one's rounding, as when a part is moved
+// back.
+fn spell(amount: F64, slack: F64) -> Text {
+  for places in 0..=17 {
+    text = amount.to_fixed(places)
+    rounded = text.to_float() else panic("to_fixed writes a number")
+    error = (rounded - amount).abs()
+    is_nearly_round = error <= F64(0.1).powi(places + 2)
+    if error <= slack / 4.0 or (error <= slack and is_nearly_round) {
+      return if rounded == 0.0 { "0" } else { text }
+    }
+  }
+
+  amount.without_exponent()
+}
+
+// Replaces a number's digits, and keeps any unit that's joined to them.
+fn set_digits(edit line: Line, number: Number, digits: Str) {
+  edit word = line.words[number.word]
+  word.text = "{digits}{split_unit(word.text).1}"
+}
+
+// Gives the line's numbers new values, each in the unit that it had. A number that's already within
+// `slack` of its new value is left as it's spelled.
+pub fn rewrite(take line: Line, numbers: [Number], values: [F64], slack: F64) -> Line {
+  require values.size == numbers.size
+
+  for at, number in numbers {
+    if (values[at] - number.value).abs() <= slack { continue }
+    set_digits(edit line, number, spell(values[at] / number.scale, slack / number.scale))
+  }
+
+  line
+}

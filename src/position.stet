@@ -1,7 +1,7 @@
 // The `position` statement.
 import ./geometry { Vector }
 import ./lines { Line }
-import ./numbers { Number, Reader }
+import ./numbers { Number, Reader, Unit, rewrite }
 
 pub type Position { pub readonly line: Line, numbers: List<Number> } where numbers.size == 3
 
@@ -14,4 +14,15 @@ pub fn Position.read(line: Line) -> Position {
 
 pub fn Position.offset(self) -> Vector {
   Vector { x: @numbers[0].value, y: @numbers[1].value, z: @numbers[2].value }
+}
+
+pub fn Position.zero(unit: Unit) -> Position {
+  require unit.dimension == :length
+
+  Position.read(Line("position 0 0 0 {unit.symbol}")) catch _ { panic("that's a valid position") }
+}
+
+// Returns the line with as few changes as it takes to say `offset`, to within `slack` on each axis.
+pub fn Position.rewritten(self, offset: Vector, slack: F64) -> Line {
+  rewrite(@line, @numbers, [offset.x, offset.y, offset.z], slack)
 }

@@ -34,3 +34,9 @@ test "a doubtful position is refused" {
 
   expect position(text) fails Mistake { line_number: 7, message }
 }
+
+test "rewriting keeps the units, the spacing, the comment and the numbers that are still right" {
+  before = position("+1.50 m   2in\t3e1 mm  # by tape")
+  expect before.rewritten(Vector { x: 1.5, y: -0.0127, z: 0.03 }, 1e-7).text()
+    == "position +1.50 m   -0.5in\t3e1 mm  # by tape"
+}
