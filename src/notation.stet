@@ -1,6 +1,7 @@
 // The ways to write a rotation as numbers. Angles are in radians here.
+import math { pi, tau }
 import extra/space { EulerOrder, Mat3 }
-import ./geometry { Turn, Vector }
+import ./geometry { Turn, Vector, angle_between }
 
 pub type QuaternionOrder = wxyz | xyzw
 
@@ -54,5 +55,82 @@ pub fn Notation.decode(self, values: [F64]) -> Turn? {
     :quaternion(:xyzw) => from_quaternion(values[0], values[1], values[2], values[3])
     :axis_angle => Turn.from_axis_angle(vector(values[0], values[1], values[2]), values[3])
     :matrix => from_matrix(values)
+  }
+}
+
+// Adds or removes whole turns. It prefers the previous angle, and then a range that suits that one:
+// 0 to 360 degrees if it was over 180, and otherwise -180 to 180.
+fn wrap_angle(angle: F64, previous: F64, slack: F64) -> F64 {
+  nearest = angle + ((previous - angle) / tau).round() * tau
+  if (nearest - previous).abs() <= slack { return previous }
+  low = if previous > pi + slack { -slack } else { slack - pi }
+  angle - ((angle - low) / tau).floor() * tau
+}
+
+// Several sets of Euler angles give the same rotation. This picks one that changes the fewest.
+fn to_euler(turn: Turn, order: EulerOrder, previous: [F64], slack: F64) -> List<F64> {
+  (first, second, third) = turn.to_euler(order)
+  var candidates: List<[F64; 3]> = [
+    [first, second, third],
+    [first + pi, if order.repeats { -second } else { pi - second }, third + pi],
+  ]
+
+  // In gimbal lock only the sum or the difference of the outer angles counts, so either can stay.
+  // The third is tried first, since in rpy that keeps the roll and changes the yaw.
+  for sign in [1.0, -1.0] {
+    keeps_first = [previous[0], second, third + sign * (first - previous[0])]
+    keeps_third = [first + sign * (third - previous[2]), second, previous[2]]
+    for angles in [keeps_third, keeps_first] {
+      if angle_between(Turn.from_euler(order, angles[0], angles[1], angles[2]), turn) <= slack {
+        candidates.push(angles)
+      }
+    }
+  }
+
+  wrapped =
+    candidates.map(angles => List.filled_by(3, at => wrap_angle(angles[at], previous[at], slack)))
+  wrapped.min_by(angles => [0, 1, 2].count(at => angles[at] != previous[at]))
+    else panic("there are always two candidates")
+}
+
+// A quaternion and its negative are the same rotation. This picks the one nearer to the previous.
+fn to_quaternion(turn: Turn, order: QuaternionOrder, previous: [F64]) -> List<F64> {
+  [x, y, z, w] = turn.parts
+  values = if order == :wxyz { [w, x, y, z] } else { [x, y, z, w] }
+  var agreement = 0.0
+  for at, value in values { agreement += value * previous[at] }
+  values.map(value => if agreement < 0.0 { -value } else { value })
+}
+
+// Keeps the previous axis, at the length that it was written, if the rotation is still about it.
+fn to_axis_angle(turn: Turn, previous: [F64], slack: F64) -> List<F64> {
+  written = vector(previous[0], previous[1], previous[2])
+  direction = written.normalize() else panic("the previous numbers are a rotation")
+  spin = turn.to_rotation_vector()
+  along = spin.dot(direction)
+  (axis, angle) = if (spin - direction * along).length() <= slack {
+    (written, along)
+  } else {
+    signed_angle = spin.length().copysign(along)
+    (spin / signed_angle, signed_angle)
+  }
+
+  [axis.x, axis.y, axis.z, wrap_angle(angle, previous[3], slack)]
+}
+
+fn to_matrix(turn: Turn) -> List<F64> {
+  Mat3 { x, y, z } = Mat3.from_quat(turn)
+  [x.x, y.x, z.x, x.y, y.y, z.y, x.z, y.z, z.z]
+}
+
+// Returns the numbers for a rotation. Where there's a choice, it stays close to `previous`, which
+// are the numbers that these will replace. Angles within `slack` of each other count as the same.
+pub fn Notation.encode(self, turn: Turn, previous: [F64], slack: F64) -> List<F64> {
+  match self {
+    :rpy => to_euler(turn, :zyx, previous.reversed(), slack).reversed()
+    :euler(order) => to_euler(turn, order, previous, slack)
+    :quaternion(order) => to_quaternion(turn, order, previous)
+    :axis_angle => to_axis_angle(turn, previous, slack)
+    :matrix => to_matrix(turn)
   }
 }

@@ -1,9 +1,9 @@
 // The `rotation` statement.
 import extra/space { EulerOrder }
-import ./geometry { Turn }
+import ./geometry { Turn, angle_between }
 import ./lines { Line }
 import ./notation { Notation, QuaternionOrder }
-import ./numbers { Number, Reader }
+import ./numbers { Number, Reader, Unit, rewrite }
 
 pub type Rotation {
   pub readonly line: Line,
@@ -12,7 +12,7 @@ pub type Rotation {
   numbers: List<Number>,
 }
 
-type Form = rpy | euler | quaternion | axis_angle | matrix
+pub type Form = rpy | euler | quaternion | axis_angle | matrix
 
 fn read_notation(edit reader: Reader) -> Notation {
   forms = "rpy, euler, quaternion, axis_angle or matrix"
@@ -48,4 +48,27 @@ pub fn Rotation.read(line: Line) -> Rotation {
     })
 
   Rotation { line, turn, notation, numbers }
+}
+
+// Returns no rotation at all, written in that form. A form that has angles gives them in `unit`.
+pub fn Rotation.zero(form: Form, unit: Unit) -> Rotation {
+  require unit.dimension == :angle
+
+  rest = match form {
+    :rpy => "0 0 0 {unit.symbol}"
+    :euler => "zyx 0 0 0 {unit.symbol}"
+    :quaternion => "wxyz 1 0 0 0"
+    :axis_angle => "0 0 1 0 {unit.symbol}"
+    :matrix => "1 0 0  0 1 0  0 0 1"
+  }
+
+  Rotation.read(Line("rotation {form.name} {rest}")) catch _ { panic("those are valid rotations") }
+}
+
+// Returns the line with as few changes as it takes to say `turn`, in the same notation. Each number
+// may be off by `slack`, which leaves the rotation off by less than five times that.
+pub fn Rotation.rewritten(self, turn: Turn, slack: F64) -> Line {
+  if angle_between(@turn, turn) <= slack { return @line }
+  values = @notation.encode(turn, @numbers.map(number => number.value), slack)
+  rewrite(@line, @numbers, values, slack)
 }

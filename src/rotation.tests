@@ -53,3 +53,51 @@ test "a doubtful rotation is refused" {
 
   expect rotation(text) fails Mistake { line_number: 7, message }
 }
+
+// Rewrites a rotation to mean these degrees of roll, pitch and yaw.
+fn turned(text: Str, degrees: Str) -> Text {
+  rotation(text).rewritten(rotation("rpy {degrees} deg").turn, 1e-6).text().trim_prefix("rotation ")
+}
+
+test turned {
+  "rpy 0.0 10.00 20 deg", "0 10 35"            => "rpy 0.0 10.00 35 deg"
+  "rpy -180 0 270 deg", "180 0 -89"            => "rpy -180 0 271 deg"
+  "rpy 0 0 0 deg", "0 0 -180"                  => "rpy 0 0 180 deg"
+  "rpy 0 120 0 deg", "0 120 30"                => "rpy 0 120 30 deg"
+  "rpy 25.0 90 10 deg", "25 90 40"             => "rpy 25.0 90 40 deg"
+  "rpy 25.0 -90 10 deg", "25 -90 40"           => "rpy 25.0 -90 40 deg"
+  "euler zxz 10 -20 30 deg", "-20 0 10"        => "euler zxz 10 -20 0 deg"
+  "quaternion wxyz 0.707 0 0 0.707", "0 0 90"  => "quaternion wxyz 0.707 0 0 0.707"
+  "quaternion xyzw 0.0 0.0 0.0 -1", "0 0 60"   => "quaternion xyzw 0.0 0.0 -0.5 -0.8660254"
+  "axis_angle 0 0 -2.0 10deg", "0 0 45"        => "axis_angle 0 0 -2.0 -45deg"
+  "axis_angle 1 1 0 10 deg", "0 0 0"           => "axis_angle 1 1 0 0 deg"
+  "matrix 1 0 0.0  0 1 0.0  0 0 1.0", "0 0 90" => "matrix 0 -1 0.0  1 0 0.0  0 0 1.0"
+}
+
+// An angle on or near a multiple of 45 degrees, which is where notations have their special cases.
+data Angle { eighths: u8, nudge: i8, smallness: u8 }
+
+fn Angle.radians(self) -> F64 {
+  (F64(@eighths % 8) * 45.0 + F64(@nudge) * F64(0.1).powi(Int(@smallness) % 14)).to_radians()
+}
+
+test "any rotation can be written in any notation" (
+  order: EulerOrder,
+  a: Angle,
+  b: Angle,
+  c: Angle,
+) {
+  turn = Turn.from_euler(order, a.radians(), b.radians(), c.radians())
+  others: List<Text> = [
+    "rpy 1 rad 270 deg -5 mrad",
+    "quaternion wxyz 0.71 0 0.71 0",
+    "quaternion xyzw 0 0 0 -1",
+    "axis_angle 0 0 3 200 deg",
+    "matrix 0.71 -0.71 0  0.71 0.71 0  0 0 1",
+  ]
+
+  for text in others + EulerOrder.all.map(axes => "euler {axes.name} 45 90 -180 deg") {
+    line = Line(rotation(text).rewritten(turn, 1e-8).text())
+    expect angle_between(Rotation.read(line).turn, turn) < 5e-8
+  }
+}
