@@ -17,6 +17,16 @@ pub table Unit | symbol: Str | dimension: Dimension | scale: F64 {
   milliradian  | "mrad"      | :angle               | 0.001
 }
 
+pub data UnknownUnit { message: Text }
+
+pub fn Dimension.unit(self, symbol: Str) -> Unit {
+  units = Unit.all.filter(unit => unit.dimension == self)
+  units.first_where(unit => unit.symbol == symbol) else {
+    choices = units.map(unit => unit.symbol).join(", ")
+    fail UnknownUnit { message: "\"{symbol}\" isn't a unit of {@name} ({choices})" }
+  }
+}
+
 // Up to this many meters or radians, a float's rounding is well under the finest tolerance. Far
 // beyond it, a part could move by a visible amount and still compare as equal.
 const max_value = 1_000_000.0
@@ -84,14 +94,6 @@ fn Reader.scaled(self, written: Written, scale: F64) -> Number {
   Number { word: written.word, value, scale }
 }
 
-fn Reader.unit(self, symbol: Str, dimension: Dimension) -> Unit {
-  units = Unit.all.filter(unit => unit.dimension == dimension)
-  units.first_where(unit => unit.symbol == symbol) else {
-    choices = units.map(unit => unit.symbol).join(", ")
-    fail @line.mistake("\"{symbol}\" isn't a unit of {dimension.name} ({choices})")
-  }
-}
-
 // Reads numbers that have no unit.
 pub fn Reader.plain(edit self, count: Size) -> List<Number> {
   var numbers = List<Number>()
@@ -121,7 +123,8 @@ pub fn Reader.measures(edit self, count: Size, dimension: Dimension) -> List<Num
       "a unit is missing: write one after each number, or one after them all"
     )
 
-    numbers.push(@scaled(written, @unit(symbol, dimension).scale))
+    unit = dimension.unit(symbol) catch e { fail @line.mistake(e.message) }
+    numbers.push(@scaled(written, unit.scale))
   }
 
   numbers

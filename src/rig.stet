@@ -18,7 +18,7 @@ fn place(placed: Placed, path: PartPath, edit all: Map<PartPath, Placed>) {
   all[path] = placed
   for name, part in placed.part.children {
     on_vehicle = placed.on_vehicle.times(part.local_pose())
-    place(Placed { part, on_vehicle }, path + [name], edit all)
+    place(Placed { part, on_vehicle }, (copy path) + [name], edit all)
   }
 }
 
@@ -40,6 +40,8 @@ pub fn Rig.find(self, name: Str) -> PartPath {
   if matches.size > 1 { fail LookupError.ambiguous(name, matches) }
   matches[0]
 }
+
+pub fn Rig.vehicle_path(self) -> PartPath { [@description.vehicle.block.open.words[1].text] }
 
 pub fn Rig.get(self, path: [Text]) -> read Placed {
   @parts.get(path) else panic("the path is one of this rig's")
