@@ -1,0 +1,104 @@
+// Changes to a vehicle's blocks, laid out as the rest of the file is.
+import ./lines { Line }
+import ./outline { Block, Item }
+
+// How to write new lines.
+pub type Layout { indent_step: Text, line_break: Text }
+
+fn first_indent(block: Block) -> Str? {
+  for item in block.items {
+    match item {
+      :line(line) => if not line.words.is_empty() { return line.indent }
+      :block(inner) => return inner.open.indent
+    }
+  }
+
+  none
+}
+
+pub fn Layout.of(vehicle: Block) -> Layout {
+  Layout {
+    indent_step: first_indent(vehicle)?.trim_prefix(vehicle.open.indent) else "  ",
+    line_break: if vehicle.open.tail.ends_with("\r\n") { "\r\n" } else { "\n" },
+  }
+}
+
+fn Layout.inner_indent(self, block: Block) -> Text {
+  if first_indent(block) is some(indent) { indent } else { block.open.indent + @indent_step }
+}
+
+fn Layout.line_for(self, block: Block, code: Str) -> Line {
+  Line("{@inner_indent(block)}{code}{@line_break}")
+}
+
+fn is_blank_at(block: Block, at: Int) -> Bool {
+  block.items.get(at) is some(:line(line)) and line.is_blank()
+}
+
+fn find_statement(block: Block, keyword: Str) -> Size? {
+  block.items.find_where(item => item is :line(line) and line.word(0) == keyword)
+}
+
+fn find_child(block: Block, name: Str) -> Size? {
+  block.items.find_where(item => item is :block(inner) and inner.open.word(1) == name)
+}
+
+// Puts a blank line between what the block has and what's about to be added at its end.
+fn Layout.start_paragraph(self, edit block: Block) {
+  if not block.items.is_empty() and not is_blank_at(block, block.items.size - 1) {
+    block.items.push(:line(Line(@line_break)))
+  }
+}
+
+// Removes the blank line that's left over after the items at `at` were taken out.
+fn close_gap(edit block: Block, at: Size) {
+  if is_blank_at(block, at - 1) and (at == block.items.size or is_blank_at(block, at)) {
+    _ = block.items.remove(at - 1)
+  } else if at == 0 and is_blank_at(block, 0) {
+    _ = block.items.remove(0)
+  }
+}
+
+// A child with no block here comes from an assembly, and is given an empty override.
+fn Layout.find_or_override(self, edit block: Block, name: Str) -> Size {
+  if find_child(block, name) is some(at) { return at }
+  open = @line_for(block, "override {name} \{")
+  close = @line_for(block, "}")
+  @start_paragraph(edit block)
+  block.items.push(:block(Block { open, items: [], close }))
+  block.items.size - 1
+}
+
+fn says_nothing(block: Block) -> Bool {
+  block.open.word(0) == "override"
+    and block.items.is_empty()
+    and block.open.comment() is none
+    and block.close.comment() is none
+}
+
+// Calls `change` on the block of the part that `names` leads to. It adds the overrides that are
+// needed to get there, and drops any of them that the change leaves empty.
+pub fn Layout.change_at(self, edit block: Block, names: [Text], change: fn(edit Block)) {
+  [name, ..] = names else return change(edit block)
+  at = @find_or_override(edit block, name)
+  :block(inner) = edit block.items[at] else panic("a child is a block")
+  @change_at(edit inner, names[1..], change)
+  if says_nothing(inner) {
+    _ = block.items.remove(at)
+    close_gap(edit block, at)
+  }
+}
+
+// Makes the block's position or rotation say what `statement` does. Only its words are used, so a
+// line keeps its own comment, and never gets a copy of one in an assembly.
+pub fn Layout.set_statement(self, edit block: Block, statement: Line) {
+  if find_statement(block, statement.words[0].text) is some(at) {
+    :line(line) = edit block.items[at] else panic("a statement is a line")
+    line.words = statement.words
+    return
+  }
+
+  line = Line { ..@line_for(block, ""), words: statement.words }
+  after_position = find_statement(block, "position").map(at => at + 1)
+  block.items.insert(after_position else 0, :line(line))
+}

@@ -1,0 +1,43 @@
+import ./description { Description }
+import ./helpers { source_of }
+
+fn edited(source: Str, path: Str, change: fn(Layout, edit Block)) -> Text {
+  var vehicle = copy Description.read(source).vehicle.block
+  layout = Layout.of(vehicle)
+  layout.change_at(
+    edit vehicle,
+    path.words().map(name => copy name),
+    (edit block) => change(layout, edit block),
+  )
+  vehicle.text()
+}
+
+fn with_statement(source: Str, path: Str, statement: Str) -> Text {
+  edited(source, path, (layout, edit block) => layout.set_statement(edit block, Line(statement)))
+}
+
+test "a statement keeps its own comment, and a position goes before a rotation" {
+  (before, statement, after) = each(
+    ("position 1 # mine", "position 2 # theirs", "position 2 # mine"),
+    ("# why; rotation 1", "position 2 # theirs", "position 2; # why; rotation 1"),
+    ("position 1; m b []", "rotation 2", "position 1; rotation 2; m b []"),
+  )
+
+  expect with_statement(source_of("vehicle v [ m a [ {before} ] ]"), "a", statement)
+    == source_of("vehicle v [ m a [ {after} ] ]")
+}
+
+test "new lines have the file's indentation and line breaks" {
+  expect with_statement("vehicle v \{\r\n\tm a uses p \{\r\n\t}\r\n}", "a b", "position 1")
+    == "vehicle v \{\r\n\tm a uses p \{\r\n\t\toverride b \{\r\n\t\t\tposition 1\r\n\t\t}\r\n\t}\r\n}"
+}
+
+test "an empty override is dropped, unless it has a comment" {
+  source = each(
+    "vehicle v \{\n m a uses p \{\n  position 1\n }\n}",
+    "vehicle v \{\n m a uses p \{\n  override b \{ # soon\n  }\n }\n}",
+    "vehicle v \{\n m a uses p \{\n  override b \{\n  } # soon\n }\n}",
+  )
+
+  expect edited(source, "a b c", (_, _) => {}) == source
+}
