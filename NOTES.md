@@ -2,7 +2,7 @@
 
 ## Open questions about the spec
 - **Which file format?** SPEC.md names none, and gives no sample. The program reads a small one of its own, which README.md describes. Existing files would have to be converted.
-- **Where is the "stated tolerance" stated?** We take it to be in the description, on a `tolerance` line. Without one it's 0.001 mm and 0.0001 deg.
+- **Where is the "stated tolerance" stated?** We take it to be in the description, on a `tolerance` line. Without one it's 0.01 mm and 0.001 deg.
 - **Is a calibration a pose or a correction?** We take it to be the part's measured pose, relative to its parent or to another part. So writing it in twice is the same as writing it in once.
 - **May a part be moved out of one instance of an assembly?** We allow it, and change that instance alone, as a calibration does.
 

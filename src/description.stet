@@ -69,3 +69,8 @@ pub fn Description.read(source: Str) -> Description {
 
   Description { source, tolerance: tolerance else default_tolerance, assemblies, vehicle: found }
 }
+
+// Returns the source with another block in place of the vehicle's. Every edit ends here.
+pub fn Description.with_vehicle(self, vehicle: Block) -> Text {
+  "{@source[..@vehicle.start]}{vehicle.text()}{@source[@vehicle.end..]}"
+}

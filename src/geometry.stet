@@ -11,5 +11,5 @@ pub fn angle_between(a: Turn, b: Turn) -> F64 { a.inverse().times(b).to_rotation
 
 pub data Tolerance { distance: F64, angle: F64 }
 
-// This is 0.001 mm and 0.0001 deg.
-pub const default_tolerance = Tolerance { distance: 0.000001, angle: F64(0.0001).to_radians() }
+// This is 0.01 mm and 0.001 deg.
+pub const default_tolerance = Tolerance { distance: 0.00001, angle: F64(0.001).to_radians() }

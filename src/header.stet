@@ -21,6 +21,11 @@ pub fn read_name(line: Line, word: Str) -> Text {
 
 pub fn split_path(text: Str) -> PartPath { text.split('/').map(name => copy name) }
 
+// Returns whether `path` is that of `ancestor` itself, or of anything that's mounted on it.
+pub fn is_within(path: [Text], ancestor: [Text]) -> Bool {
+  path.size >= ancestor.size and path[..ancestor.size] == ancestor
+}
+
 fn read_kind(line: Line, word: Str) -> Text {
   if word is "vehicle" | "assembly" | "tolerance" | "position" | "rotation" | "omit" {
     fail line.mistake("\"{word}\" can't open a block here")

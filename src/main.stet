@@ -2,17 +2,21 @@
 import cli
 import io
 import system
-import ./lines { Mistake }
+import ./calibration { Measurement, calibrate }
+import ./lines { Line, Mistake }
 import ./numbers { Dimension, UnknownUnit }
+import ./position { Position }
+import ./refusal { Refusal }
 import ./report
 import ./rig { LookupError, Rig }
-import ./rotation { Form }
+import ./rotation { Form, Rotation }
 
 // Reads and edits a description of a vehicle's sensor mounts. FILE may be - for standard input.
 // Name a part by its path, such as van/roof/laser, or by any end of it that's unique.
 type Command =
-  | list(file: cli.FileOrDash)                        // print every part's path
-  | locate(file: cli.FileOrDash, part: Text, Locate)  // print a part's position and rotation
+  | list(file: cli.FileOrDash)                              // print every part's path
+  | locate(file: cli.FileOrDash, part: Text, Locate)        // print a part's position and rotation
+  | calibrate(file: cli.FileOrDash, part: Text, Calibrate)  // print the file with a measured pose
 
 data Locate {
   relative_to: Text?,     // measure from this part, and not from the vehicle
@@ -21,7 +25,14 @@ data Locate {
   notation: Form = :rpy,  // how to write the rotation
 }
 
+data Calibrate {
+  position: Text?,     // such as "1.2 0 38.4 mm"
+  rotation: Text?,     // such as "rpy 0 0.3 180 deg"
+  relative_to: Text?,  // what it was measured from, if not its parent
+} where position is not none or rotation is not none, "give --position, --rotation or both"
+
 Command is cli.Cli
+Calibrate is cli.Cli { relative_to as "--relative-to PART" }
 
 Locate is cli.Cli {
   relative_to as "--relative-to PART",
@@ -29,6 +40,8 @@ Locate is cli.Cli {
   angle as "--angle UNIT",
   notation as "--notation"
 }
+
+type BadOption { name: Text, message: Text }
 
 const refused = 1
 const bad_input = 2
@@ -56,10 +69,27 @@ fn run_locate(rig: Rig, part: Str, options: Locate) -> Text {
   report.locate(rig, rig.find(part), reference, style)
 }
 
+// Reads an option's value as the rest of the statement that has the same name.
+fn read_option<T: Owned>(name: Str, value: Text?, read: fn(Line) -> T fails Mistake) -> T? {
+  line = Line("{name} {try value}")
+  read(line) catch mistake { fail BadOption { name, message: mistake.message } }
+}
+
+fn run_calibrate(rig: Rig, part: Str, options: Calibrate) -> Text {
+  measurement = Measurement {
+    position: read_option("position", options.position, Position.read),
+    rotation: read_option("rotation", options.rotation, Rotation.read),
+    reference: if options.relative_to is some(name) { rig.find(name) } else { none },
+  }
+
+  calibrate(rig, rig.find(part), measurement)
+}
+
 fn run(command: Command) -> Text {
   match command {
     :list(file) => report.list_parts(read_rig(file))
     :locate(file, part, options) => run_locate(read_rig(file), part, options)
+    :calibrate(file, part, options) => run_calibrate(read_rig(file), part, options)
   }
 }
 
@@ -86,6 +116,8 @@ fn main() -> u8 {
       io.Error(error) => stop(bad_input, "{error}")
       Mistake(mistake) => stop(bad_input, "line {mistake.line_number}: {mistake.message}")
       UnknownUnit(unknown) => stop(bad_input, unknown.message)
+      BadOption(option) => stop(bad_input, "--{option.name}: {option.message}")
+      Refusal(refusal) => stop(refused, refusal.message())
       LookupError(error) => stop(refused, explain_lookup(error))
     }
   }

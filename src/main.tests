@@ -71,3 +71,26 @@ test "a reader that goes away ends the tool with 141" with scenarios {
     expect process.wait_for_exit(1m) == 141
   })
 }
+
+test "calibrate overrides one instance" with scenarios {
+  turn = "      rotation axis_angle 0 0 1 45 deg\n"
+  added = [
+    "",
+    "      override plate \{",
+    "        override laser \{",
+    "          position 0.00 0.00 1.52 in",
+    "          rotation rpy 0.0 -0.35 179.8 deg",
+    "        }",
+    "      }",
+    "",
+  ]
+
+  measured = `--position "0 0 38.608 mm" --rotation "rpy 0 -0.35 179.8 deg"`
+  with_tool(() => {
+    expect run_command("calibrate van.rig left/plate/laser {measured}")
+      == CommandResult { stdout: van.replace(turn, turn + added.join("\n")) }
+    expect run_command(`calibrate van.rig chin --position "1 2 mm"`)
+      == error(2, "--position: expected a number, but found the end of the line")
+    expect run_command("calibrate van.rig chin").exit_code == 2
+  })
+}

@@ -166,3 +166,17 @@ pub fn rewrite(take line: Line, numbers: [Number], values: [F64], slack: F64) ->
 
   line
 }
+
+// Gives the line's numbers the exact digits of another line's, except where they're already equal.
+// Returns none if the two don't use the same units.
+pub fn transcribe(take line: Line, numbers: [Number], other: Line, others: [Number]) -> Line? {
+  require others.size == numbers.size
+
+  for at, number in numbers {
+    if others[at].scale != number.scale { return none }
+    if others[at].value == number.value { continue }
+    set_digits(edit line, number, split_unit(other.words[others[at].word].text).0)
+  }
+
+  line
+}

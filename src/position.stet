@@ -1,7 +1,7 @@
 // The `position` statement.
 import ./geometry { Vector }
 import ./lines { Line }
-import ./numbers { Number, Reader, Unit, rewrite }
+import ./numbers { Number, Reader, Unit, rewrite, transcribe }
 
 pub type Position { pub readonly line: Line, numbers: List<Number> } where numbers.size == 3
 
@@ -25,4 +25,9 @@ pub fn Position.zero(unit: Unit) -> Position {
 // Returns the line with as few changes as it takes to say `offset`, to within `slack` on each axis.
 pub fn Position.rewritten(self, offset: Vector, slack: F64) -> Line {
   rewrite(@line, @numbers, [offset.x, offset.y, offset.z], slack)
+}
+
+// Returns the line with the digits of `other`, or none if that has other units.
+pub fn Position.transcribed(self, other: Position) -> Line? {
+  transcribe(@line, @numbers, other.line, other.numbers)
 }

@@ -1,7 +1,7 @@
 // A vehicle with every part's place on it worked out.
 import ./description { Description }
-import ./geometry { Pose }
-import ./header { PartPath, read_name, split_path }
+import ./geometry { Pose, Tolerance }
+import ./header { PartPath, is_within, read_name, split_path }
 import ./parts { Part, build_vehicle }
 
 pub data Placed { part: Frozen<Part>, on_vehicle: Pose }
@@ -50,4 +50,21 @@ pub fn Rig.get(self, path: [Text]) -> read Placed {
 // Returns where a part is, and how it's turned, along the axes of `reference`.
 pub fn Rig.relative_pose(self, part: [Text], reference: [Text]) -> Pose {
   @get(reference).on_vehicle.inverse().times(@get(part).on_vehicle)
+}
+
+// Returns how far each number of a part's pose may be rounded, so that the part and all that's on
+// it stay within the tolerance. A long arm magnifies an error in direction, so it needs finer
+// angles.
+pub fn Rig.slack(self, part: [Text], tolerance: Tolerance) -> Tolerance {
+  origin = @get(part).on_vehicle.at
+  var angle = tolerance.angle
+  for path, placed in @parts {
+    arm = (placed.on_vehicle.at - origin).length()
+    if is_within(path, part) and arm * angle > tolerance.distance {
+      angle = tolerance.distance / arm
+    }
+  }
+
+  // All the numbers' errors together come to less than seven times the slack of one.
+  Tolerance { distance: tolerance.distance / 10.0, angle: angle / 10.0 }
 }

@@ -3,7 +3,7 @@ import extra/space { EulerOrder }
 import ./geometry { Turn, angle_between }
 import ./lines { Line }
 import ./notation { Notation, QuaternionOrder }
-import ./numbers { Number, Reader, Unit, rewrite }
+import ./numbers { Number, Reader, Unit, rewrite, transcribe }
 
 pub type Rotation {
   pub readonly line: Line,
@@ -71,4 +71,10 @@ pub fn Rotation.rewritten(self, turn: Turn, slack: F64) -> Line {
   if angle_between(@turn, turn) <= slack { return @line }
   values = @notation.encode(turn, @numbers.map(number => number.value), slack)
   rewrite(@line, @numbers, values, slack)
+}
+
+// Returns the line with the digits of `other`, or none if that has another notation or other units.
+pub fn Rotation.transcribed(self, other: Rotation) -> Line? {
+  if @notation != other.notation { return none }
+  transcribe(@line, @numbers, other.line, other.numbers)
 }

@@ -1,0 +1,82 @@
+// Writes a part's measured pose into a description.
+import ./editing { Layout }
+import ./geometry { Pose, Tolerance, default_tolerance }
+import ./header { PartPath, is_within }
+import ./lines { Line }
+import ./position { Position }
+import ./refusal { Refusal }
+import ./rig { Rig }
+import ./rotation { Rotation }
+
+// What wasn't measured stays as it is. With no reference, it was measured from the part's parent.
+pub data Measurement {
+  position: Position? = none,
+  rotation: Rotation? = none,
+  reference: PartPath? = none,
+}
+
+// `frame` is the reference's pose relative to the part's parent, or none if it's the parent itself.
+fn position_line(current: Position, measured: Position, frame: Pose?, slack: F64) -> Line {
+  if frame is some(pose) {
+    return current.rewritten(pose.transform_point(measured.offset()), slack)
+  }
+
+  current.transcribed(measured) else current.rewritten(measured.offset(), slack)
+}
+
+fn rotation_line(current: Rotation, measured: Rotation, frame: Pose?, slack: F64) -> Line {
+  if frame is some(pose) {
+    return current.rewritten(pose.turn.times(measured.turn), slack)
+  }
+
+  current.transcribed(measured) else current.rewritten(measured.turn, slack)
+}
+
+// Returns the lines that say what was measured. Each is written as the part's own is, or else as
+// the measurement was.
+fn statements(rig: Rig, path: [Text], measurement: Measurement) -> List<Line> {
+  part = rig.get(path).part
+  parent = path[..path.size - 1]
+  frame: Pose? = if measurement.reference is some(reference) and reference != parent {
+    rig.relative_pose(reference, parent)
+  } else {
+    none
+  }
+
+  // A loose tolerance is no reason to throw away digits that someone has measured.
+  stated = rig.description.tolerance
+  slack = rig.slack(path, Tolerance {
+    distance: min(stated.distance, default_tolerance.distance),
+    angle: min(stated.angle, default_tolerance.angle),
+  })
+
+  var all = List<Line>()
+  if measurement.position is some(measured) {
+    all.push(position_line(part.position else measured, measured, frame, slack.distance))
+  }
+
+  if measurement.rotation is some(measured) {
+    all.push(rotation_line(part.rotation else measured, measured, frame, slack.angle))
+  }
+
+  all
+}
+
+// Returns the description's new text. A part that comes from an assembly gets an override, even if
+// it's just where the assembly puts it, so that a later change to that can't undo the measurement.
+pub fn calibrate(rig: Rig, part: [Text], measurement: Measurement) -> Text {
+  if part.size <= 1 { fail Refusal.whole_vehicle }
+  if measurement.reference is some(reference) and is_within(reference, part) {
+    fail Refusal.reference_moves
+  }
+
+  var vehicle = copy rig.description.vehicle.block
+  layout = Layout.of(vehicle)
+  layout.change_at(edit vehicle, part[1..], (edit block) => {
+    for statement in statements(rig, part, measurement) {
+      layout.set_statement(edit block, statement)
+    }
+  })
+
+  rig.description.with_vehicle(vehicle)
+}

@@ -1,0 +1,63 @@
+import ./helpers { source_of }
+
+// `statement` is a position or a rotation, as a description would have it.
+fn calibrated(source: Str, part: Str, statement: Str, reference: Str? = none) -> Text {
+  rig = Rig.read(source)
+  var measurement = Measurement {}
+  if reference is some(name) { measurement.reference = rig.find(name) }
+  if statement.starts_with("position") {
+    measurement.position = Position.read(Line(statement))
+  } else {
+    measurement.rotation = Rotation.read(Line(statement))
+  }
+
+  calibrate(rig, rig.find(part), measurement)
+}
+
+const van = source_of("""
+  tolerance 5 mm 1 deg
+  assembly pod [ scanner laser [ position 0.0 0.0 2.0 in # nominal ] ]
+  vehicle van [
+    mount roof [
+      position 1.0 0.0 2.0 m # taped; rotation rpy 0 0 90 deg
+      camera eye [ rotation quaternion wxyz 1 0.0 0.0 0.0 ]
+    ]
+    mount left uses pod []
+  ]
+  """)
+
+test "digits are copied as they were measured, if the units and the notation match" {
+  expect calibrated(van, "roof", "position 1 0.00123456789 2.10 m")
+    == van.replace("1.0 0.0 2.0 m", "1.0 0.00123456789 2.10 m")
+  expect calibrated(van, "eye", "rotation quaternion wxyz 0.924 0 0 0.383")
+    == van.replace("1 0.0 0.0 0.0", "0.924 0.0 0.0 0.383")
+}
+
+test "other measurements are converted, and a loose tolerance doesn't round them away" {
+  expect calibrated(van, "roof", "position 1000.02 0 2000 mm")
+    == van.replace("1.0 0.0 2.0 m", "1.00002 0.0 2.0 m")
+  expect calibrated(van, "eye", "rotation quaternion xyzw 0.6 0 0 0.8")
+    == van.replace("1 0.0 0.0 0.0", "0.8 0.6 0.0 0.0")
+}
+
+test "a measurement from another part is made relative to the parent" {
+  expect calibrated(van, "eye", "position 100 30 200 cm", "van")
+    == van.replace("eye \{\n", "eye \{\n      position 30 0 0 cm\n")
+  expect calibrated(van, "eye", "rotation rpy 0 0 90 deg", "laser") == van
+}
+
+test "an instance has one override, however often it's calibrated" {
+  first = calibrated(van, "laser", "position 0 0 2 in")
+  expect first == van.replace(
+    "uses pod \{\n",
+    "uses pod \{\n    override laser \{\n      position 0.0 0.0 2.0 in\n    }\n",
+  )
+  expect calibrated(first, "laser", "position 0 0 3 in") == first.replace("2.0 in\n", "3 in\n")
+}
+
+test "calibrations that can't be made" {
+  expect calibrated(van, "van", "position 0 0 0 m") fails Refusal(:whole_vehicle)
+  expect calibrated(van, "roof", "position 0 0 0 m", each("roof", "eye")) fails Refusal(
+    :reference_moves
+  )
+}
