@@ -5,6 +5,9 @@ import ./outline { Block, Item }
 // How to write new lines.
 pub type Layout { indent_step: Text, line_break: Text }
 
+// A part's block, with the comments that are directly above it.
+pub data Clipping { comments: List<Item>, block: Block }
+
 fn first_indent(block: Block) -> Str? {
   for item in block.items {
     match item {
@@ -69,8 +72,10 @@ fn Layout.find_or_override(self, edit block: Block, name: Str) -> Size {
   block.items.size - 1
 }
 
+pub fn is_override(block: Block) -> Bool { block.open.word(0) == "override" }
+
 fn says_nothing(block: Block) -> Bool {
-  block.open.word(0) == "override"
+  is_override(block)
     and block.items.is_empty()
     and block.open.comment() is none
     and block.close.comment() is none
@@ -101,4 +106,68 @@ pub fn Layout.set_statement(self, edit block: Block, statement: Line) {
   line = Line { ..@line_for(block, ""), words: statement.words }
   after_position = find_statement(block, "position").map(at => at + 1)
   block.items.insert(after_position else 0, :line(line))
+}
+
+// Takes a child out of the block. One that comes from an assembly leaves an `omit` line in its
+// place.
+fn Layout.cut_child(self, edit block: Block, name: Str) -> Clipping {
+  at = @find_or_override(edit block, name)
+  var start = at
+  while block.items.get(start - 1) is some(:line(line)) and line.is_comment() { start -= 1 }
+
+  omission = @line_for(block, "omit {name}")
+  :block(inner) = block.items.remove(at) else panic("a child is a block")
+  comments = copy block.items[start..at]
+  block.items.remove_range(start, at)
+  if is_override(inner) {
+    block.items.insert(start, :line(omission))
+  } else {
+    close_gap(edit block, start)
+  }
+
+  Clipping { comments, block: inner }
+}
+
+// Takes out the part that `names` leads to.
+pub fn Layout.cut(self, edit vehicle: Block, names: [Text]) -> Clipping {
+  require not names.is_empty()
+
+  var clipping: Clipping? = none
+  last = names.size - 1
+  @change_at(
+    edit vehicle,
+    names[..last],
+    (edit parent) => clipping = @cut_child(edit parent, names[last]),
+  )
+  clipping else panic("change_at calls its function")
+}
+
+// A line that's indented less than its block, such as a comment in the margin, stays where it is.
+fn reindent_line(edit line: Line, from: Str, to: Str) {
+  if not line.is_blank() and line.indent.strip_prefix(from) is some(rest) {
+    line.indent = "{to}{rest}"
+  }
+}
+
+fn reindent(edit items: [Item], from: Str, to: Str) {
+  for edit item in items {
+    match edit item {
+      :line(line) => reindent_line(edit line, from, to)
+      :block(block) => {
+        reindent_line(edit block.open, from, to)
+        reindent(edit block.items, from, to)
+        reindent_line(edit block.close, from, to)
+      }
+    }
+  }
+}
+
+// Adds the clipping at the end of the part that `names` leads to.
+pub fn Layout.paste(self, edit vehicle: Block, names: [Text], clipping: Clipping) {
+  @change_at(edit vehicle, names, (edit parent) => {
+    var items = clipping.comments + [Item.block(clipping.block)]
+    reindent(edit items, clipping.block.open.indent, @inner_indent(parent))
+    @start_paragraph(edit parent)
+    parent.items.append(items)
+  })
 }

@@ -1,4 +1,5 @@
 import ./description { Description }
+import ./header { split_path }
 import ./helpers { source_of }
 
 fn edited(source: Str, path: Str, change: fn(Layout, edit Block)) -> Text {
@@ -40,4 +41,50 @@ test "an empty override is dropped, unless it has a comment" {
   )
 
   expect edited(source, "a b c", (_, _) => {}) == source
+}
+
+fn moved(source: Str, from: Str, to: Str) -> Text {
+  edited(source, "", (layout, edit vehicle) => {
+    clipping = layout.cut(edit vehicle, split_path(from))
+    layout.paste(edit vehicle, split_path(to), clipping)
+  })
+}
+
+test "a block takes along the comments directly above it, and is indented to fit" {
+  before = """
+    vehicle v \{
+      # stays
+
+      # goes
+      m a \{ # open
+    # in the margin
+
+        position 1
+      } # close
+
+      m b \{
+      }
+    }
+    """
+  after = """
+    vehicle v \{
+      # stays
+
+      m b \{
+        # goes
+        m a \{ # open
+    # in the margin
+
+          position 1
+        } # close
+      }
+    }
+    """
+
+  expect moved(before, "a", "b") == after
+}
+
+test "cutting a part of an instance omits it there" {
+  expect moved(source_of("vehicle v [ m a uses p []; m b [] ]"), "a/x", "b")
+    == source_of("vehicle v [ m a uses p [ omit x ]; m b [ override x [] ] ]")
 }
