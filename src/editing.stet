@@ -46,6 +46,11 @@ fn find_child(block: Block, name: Str) -> Size? {
   block.items.find_where(item => item is :block(inner) and inner.open.word(1) == name)
 }
 
+pub fn child(block: Block, name: Str) -> read Block? {
+  :block(inner) = block.items[try find_child(block, name)] else panic("a child is a block")
+  inner
+}
+
 // Puts a blank line between what the block has and what's about to be added at its end.
 fn Layout.start_paragraph(self, edit block: Block) {
   if not block.items.is_empty() and not is_blank_at(block, block.items.size - 1) {

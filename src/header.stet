@@ -11,8 +11,12 @@ pub type Header =
 const name_bytes = ascii_set_where(c => c is 'a'..='z' | 'A'..='Z' | '0'..='9' | '_' | '-' | '.')
 
 // A name can't start with a dash, which would make it an option on the command line.
+pub fn is_name(word: Str) -> Bool {
+  not word.is_empty() and word.skip(0, name_bytes) == word.size and not word.starts_with("-")
+}
+
 pub fn read_name(line: Line, word: Str) -> Text {
-  if word.skip(0, name_bytes) < word.size or word.starts_with("-") {
+  if not is_name(word) {
     fail line.mistake("\"{word}\" isn't a name: use ASCII letters, digits, _, . and inner dashes")
   }
 

@@ -3,10 +3,12 @@ import cli
 import io
 import system
 import ./calibration { Measurement, calibrate }
+import ./header { is_name }
 import ./lines { Line, Mistake }
 import ./numbers { Dimension, UnknownUnit }
 import ./position { Position }
 import ./refusal { Refusal }
+import ./reparenting { move_part }
 import ./report
 import ./rig { LookupError, Rig }
 import ./rotation { Form, Rotation }
@@ -16,6 +18,7 @@ import ./rotation { Form, Rotation }
 type Command =
   | list(file: cli.FileOrDash)                              // print every part's path
   | locate(file: cli.FileOrDash, part: Text, Locate)        // print a part's position and rotation
+  | move(file: cli.FileOrDash, part: Text, Move)            // print the file with a new parent
   | calibrate(file: cli.FileOrDash, part: Text, Calibrate)  // print the file with a measured pose
 
 data Locate {
@@ -25,6 +28,13 @@ data Locate {
   notation: Form = :rpy,  // how to write the rotation
 }
 
+type Name = Text where is_name(it), "can only have ASCII letters, digits, _, . and inner dashes"
+
+data Move {
+  under: Text,      // the new parent
+  new_name: Name?,  // what to call the part there
+}
+
 data Calibrate {
   position: Text?,     // such as "1.2 0 38.4 mm"
   rotation: Text?,     // such as "rpy 0 0.3 180 deg"
@@ -32,6 +42,7 @@ data Calibrate {
 } where position is not none or rotation is not none, "give --position, --rotation or both"
 
 Command is cli.Cli
+Move is cli.Cli { under as "--under PARENT", new_name as "--as NAME" }
 Calibrate is cli.Cli { relative_to as "--relative-to PART" }
 
 Locate is cli.Cli {
@@ -69,6 +80,11 @@ fn run_locate(rig: Rig, part: Str, options: Locate) -> Text {
   report.locate(rig, rig.find(part), reference, style)
 }
 
+fn run_move(rig: Rig, part: Str, options: Move) -> Text {
+  path = rig.find(part)
+  move_part(rig, path, rig.find(options.under), options.new_name else path[path.size - 1])
+}
+
 // Reads an option's value as the rest of the statement that has the same name.
 fn read_option<T: Owned>(name: Str, value: Text?, read: fn(Line) -> T fails Mistake) -> T? {
   line = Line("{name} {try value}")
@@ -89,6 +105,7 @@ fn run(command: Command) -> Text {
   match command {
     :list(file) => report.list_parts(read_rig(file))
     :locate(file, part, options) => run_locate(read_rig(file), part, options)
+    :move(file, part, options) => run_move(read_rig(file), part, options)
     :calibrate(file, part, options) => run_calibrate(read_rig(file), part, options)
   }
 }
@@ -117,7 +134,7 @@ fn main() -> u8 {
       Mistake(mistake) => stop(bad_input, "line {mistake.line_number}: {mistake.message}")
       UnknownUnit(unknown) => stop(bad_input, unknown.message)
       BadOption(option) => stop(bad_input, "--{option.name}: {option.message}")
-      Refusal(refusal) => stop(refused, refusal.message())
+      Refusal(refusal) => stop(refused, refusal.message)
       LookupError(error) => stop(refused, explain_lookup(error))
     }
   }

@@ -94,3 +94,16 @@ test "calibrate overrides one instance" with scenarios {
     expect run_command("calibrate van.rig chin").exit_code == 2
   })
 }
+
+test "move prints the whole file, or nothing" with scenarios {
+  with_tool(() => {
+    moved = run_command("move van.rig chin --under roof").stdout
+    expect moved.contains("      position 2480 0.0 -1425 mm  # taped, not surveyed\n")
+    expect run_command("locate - roof/chin", input: moved).stdout.lines()[1..]
+      == run_command("locate van.rig bumper/chin").stdout.lines()[1..]
+    expect run_command("move - chin --under bumper", input: moved) == CommandResult { stdout: van }
+    expect run_command("move van.rig roof --under left/plate")
+      == error(1, "a part can't be placed under itself or its own descendant")
+    expect run_command("move van.rig chin --under roof --as a/b").exit_code == 2
+  })
+}

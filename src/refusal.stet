@@ -1,10 +1,8 @@
 // The reasons why an edit isn't made.
 
-pub type Refusal = whole_vehicle | reference_moves
-
-pub fn Refusal.message(self) -> Text {
-  match self {
-    :whole_vehicle => "the vehicle itself can't be moved or calibrated"
-    :reference_moves => "a part can't be measured from itself, or from a part that moves with it"
-  }
+pub table Refusal | message: Str {
+  whole_vehicle   | "the vehicle itself can't be moved or calibrated"
+  under_itself    | "a part can't be placed under itself or its own descendant"
+  name_taken      | "the new parent already has a part of that name: choose another with --as"
+  reference_moves | "a part can't be measured from itself, or from a part that moves with it"
 }

@@ -1,0 +1,66 @@
+// Gives a part a new parent, and leaves it where it is on the vehicle.
+import ./editing { Layout, child, is_override }
+import ./header { is_within }
+import ./lines { Line }
+import ./outline { Block }
+import ./position { Position }
+import ./refusal { Refusal }
+import ./rig { Rig }
+import ./rotation { Rotation }
+
+// Returns the lines that place the part under `parent`. A line that the part didn't have is only
+// added if it's needed.
+fn statements(rig: Rig, path: [Text], parent: [Text]) -> List<Line> {
+  part = rig.get(path).part
+  pose = rig.relative_pose(path, parent)
+  slack = rig.slack(path, rig.description.tolerance)
+  var all = List<Line>()
+
+  position = part.position else Position.zero(:meter)
+  position_line = position.rewritten(pose.at, slack.distance)
+  if part.position is not none or position_line != position.line { all.push(position_line) }
+
+  rotation = part.rotation else Rotation.zero(:rpy, :degree)
+  rotation_line = rotation.rewritten(pose.turn, slack.angle)
+  if part.rotation is not none or rotation_line != rotation.line { all.push(rotation_line) }
+
+  all
+}
+
+// Returns the path of what `names` leads to inside the assembly of the nearest instance above it,
+// such as pod/plate/laser. Returns none if there's no instance above it.
+fn definition_of(block: Block, names: [Text]) -> Text? {
+  [name, ..] = names else return none
+  if child(block, name) is some(inner) and definition_of(inner, names[1..]) is some(nearer) {
+    return nearer
+  }
+
+  [_, _, "uses", origin, _] = block.open.word_texts() else return none
+  "{origin}/{names.join("/")}"
+}
+
+// Returns the description's new text, in which the part is called `name` and is under `parent`.
+pub fn move_part(rig: Rig, part: [Text], parent: [Text], name: Text) -> Text {
+  if part.size <= 1 { fail Refusal.whole_vehicle }
+  if is_within(parent, part) { fail Refusal.under_itself }
+  destination = parent + [name]
+  if destination == part { return rig.description.source }
+  if rig.parts.has(destination) { fail Refusal.name_taken }
+
+  var vehicle = copy rig.description.vehicle.block
+  layout = Layout.of(vehicle)
+  definition = definition_of(vehicle, part[1..])
+  var clipping = layout.cut(edit vehicle, part[1..])
+  edit block = clipping.block
+  if is_override(block) {
+    // What's mounted on the part still comes from the assembly, and keeps its overrides.
+    origin = definition else panic("an override is inside an instance")
+    block.open.words = Line("{rig.get(part).part.kind} {name} uses {origin} \{").words
+  } else {
+    block.open.words[1].text = name
+  }
+
+  for statement in statements(rig, part, parent) { layout.set_statement(edit block, statement) }
+  layout.paste(edit vehicle, parent[1..], clipping)
+  rig.description.with_vehicle(vehicle)
+}

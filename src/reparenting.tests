@@ -1,0 +1,67 @@
+import ./helpers { source_of }
+
+fn moved(source: Str, part: Str, parent: Str, new_name: Str? = none) -> Text {
+  rig = Rig.read(source)
+  path = rig.find(part)
+  move_part(rig, path, rig.find(parent), new_name else path[path.size - 1])
+}
+
+test "only the numbers that have to change do, and a line is only added if it's needed" {
+  b = "position 0 0 1 m; rotation rpy 0 0 90 deg"
+  (before, after) = each(
+    (
+      "position 0.00 0.00 1500 mm; rotation rpy 1.0 2.0 3.0 deg",
+      "position 0.00 0.00 500 mm; rotation rpy 1.0 2.0 -87 deg",
+    ),
+    ("rotation rpy 0 0 90.0 deg", "position 0 0 -1 m; rotation rpy 0 0 0 deg"),
+    ("position 1in 0 m 1 m", "position 0in -0.0254 m 0 m; rotation rpy 0 0 -90 deg"),
+  )
+
+  expect moved(source_of("vehicle v [ m a [ {before} ]; m b [ {b}; m c [] ] ]"), "a", "c")
+    == source_of("vehicle v [ m b [ {b}; m c [ m a [ {after} ] ] ] ]")
+  expect moved(source_of("vehicle v [ m a []; m b [] ]"), "a", "b")
+    == source_of("vehicle v [ m b [ m a [] ] ]")
+}
+
+test "a part that's moved into an instance and back leaves the text as it was" {
+  source = source_of("""
+    assembly pod [ bracket plate [ position 1 2 3 in; rotation rpy 11 22 33 deg ] ]
+    vehicle v [
+      m a [ scanner s [ position 1.2 0 -0.35 m # taped; rotation rpy 0 10.5 0 deg ] ]
+      m b uses pod []
+    ]
+    """)
+
+  expect moved(moved(source, "s", "plate"), "s", "a") == source
+  expect moved(source, "s", "a") == source
+}
+
+test "a part that leaves an instance keeps its overrides, and its link to the assembly" {
+  pod = "assembly pod [ bracket plate [ position 0.0 0.0 1 m # nominal; scanner laser [] ] ]"
+  laser = "override laser [ position 1.0 2.0 3.0 mm # measured ]"
+  before = "m a uses pod [ override plate [ {laser} ] ]; m b [ position 0 0 3 m; m c [] ]"
+  plate = "bracket spare uses pod/plate [ position 0.0 0.0 -2 m; {laser} ]"
+  after = "m a uses pod [ omit plate ]; m b [ position 0 0 3 m; m c [ {plate} ] ]"
+  expect moved(source_of("{pod} vehicle v [ {before} ]"), "plate", "c", "spare")
+    == source_of("{pod} vehicle v [ {after} ]")
+}
+
+test "the far end of a long arm stays within the tolerance too" {
+  source = source_of("""
+    tolerance 1 mm 5 deg
+    vehicle v [ m a [ m tip [ position 100 0 0 m ] ]; m b [ rotation rpy 0.1 0.2 0.3 rad ] ]
+    """)
+
+  tip = Rig.read(moved(source, "a", "b")).get(["v", "b", "a", "tip"]).on_vehicle.at
+  expect (tip.x - 100.0).hypot(tip.y).hypot(tip.z) <= 0.001
+}
+
+test "moves that can't be made" {
+  source = source_of(
+    "assembly pod [ m laser [] ] vehicle v [ m a [ m b uses pod [] ]; m laser []; m ab [] ]"
+  )
+  expect moved(source, "a", each("a", "b", "b/laser")) fails Refusal(:under_itself)
+  expect moved(source, "v", "a") fails Refusal(:whole_vehicle)
+  expect moved(source, "v/laser", "b") fails Refusal(:name_taken)
+  expect moved(source, "a", "ab") succeeds
+}
