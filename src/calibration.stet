@@ -1,8 +1,10 @@
 // Writes a part's measured pose into a description.
+import ./checks
 import ./editing { Layout }
 import ./geometry { Pose, Tolerance, default_tolerance }
 import ./header { PartPath, is_within }
 import ./lines { Line }
+import ./outline { Block }
 import ./position { Position }
 import ./refusal { Refusal }
 import ./rig { Rig }
@@ -62,14 +64,9 @@ fn statements(rig: Rig, path: [Text], measurement: Measurement) -> List<Line> {
   all
 }
 
-// Returns the description's new text. A part that comes from an assembly gets an override, even if
-// it's just where the assembly puts it, so that a later change to that can't undo the measurement.
-pub fn calibrate(rig: Rig, part: [Text], measurement: Measurement) -> Text {
-  if part.size <= 1 { fail Refusal.whole_vehicle }
-  if measurement.reference is some(reference) and is_within(reference, part) {
-    fail Refusal.reference_moves
-  }
-
+// A part that comes from an assembly gets an override even if it's just where the assembly puts it,
+// so that a later change to the assembly can't undo the measurement.
+fn calibrated_vehicle(rig: Rig, part: [Text], measurement: Measurement) -> Block {
   var vehicle = copy rig.description.vehicle.block
   layout = Layout.of(vehicle)
   layout.change_at(edit vehicle, part[1..], (edit block) => {
@@ -78,5 +75,31 @@ pub fn calibrate(rig: Rig, part: [Text], measurement: Measurement) -> Text {
     }
   })
 
-  rig.description.with_vehicle(vehicle)
+  vehicle
+}
+
+// Returns whether the part is now where it was measured, and whatever wasn't measured is as it was.
+fn is_as_measured(before: Rig, after: Rig, part: [Text], measurement: Measurement) -> Bool {
+  reference: PartPath = measurement.reference else part[..part.size - 1]
+  was = before.relative_pose(part, reference)
+  expected = Pose {
+    at: measurement.position?.offset() else was.at,
+    turn: measurement.rotation?.turn else was.turn,
+  }
+
+  checks.is_close(after.relative_pose(part, reference), expected, before.description.tolerance)
+}
+
+// Returns the description's new text.
+pub fn calibrate(rig: Rig, part: [Text], measurement: Measurement) -> Text {
+  if part.size <= 1 { fail Refusal.whole_vehicle }
+  if measurement.reference is some(reference) and is_within(reference, part) {
+    fail Refusal.reference_moves
+  }
+
+  text = rig.description.with_vehicle(calibrated_vehicle(rig, part, measurement))
+  after = checks.read_back(text, rig)
+  if not checks.changes_only(rig, after, part) { panic("a calibration changed another part") }
+  if not is_as_measured(rig, after, part, measurement) { fail Refusal.out_of_tolerance }
+  text
 }

@@ -7,7 +7,7 @@ import ./header { is_name }
 import ./lines { Line, Mistake }
 import ./numbers { Dimension, UnknownUnit }
 import ./position { Position }
-import ./refusal { Refusal }
+import ./refusal { Refusal, Unreadable }
 import ./reparenting { move_part }
 import ./report
 import ./rig { LookupError, Rig }
@@ -135,6 +135,7 @@ fn main() -> u8 {
       UnknownUnit(unknown) => stop(bad_input, unknown.message)
       BadOption(option) => stop(bad_input, "--{option.name}: {option.message}")
       Refusal(refusal) => stop(refused, refusal.message)
+      Unreadable(result) => stop(refused, "the result wouldn't be valid: {result.reason}")
       LookupError(error) => stop(refused, explain_lookup(error))
     }
   }

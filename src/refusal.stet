@@ -1,8 +1,12 @@
 // The reasons why an edit isn't made.
 
-pub table Refusal | message: Str {
-  whole_vehicle   | "the vehicle itself can't be moved or calibrated"
-  under_itself    | "a part can't be placed under itself or its own descendant"
-  name_taken      | "the new parent already has a part of that name: choose another with --as"
-  reference_moves | "a part can't be measured from itself, or from a part that moves with it"
+pub table Refusal  | message: Str {
+  whole_vehicle    | "the vehicle itself can't be moved or calibrated"
+  under_itself     | "a part can't be placed under itself or its own descendant"
+  name_taken       | "the new parent already has a part of that name: choose another with --as"
+  reference_moves  | "a part can't be measured from itself, or from a part that moves with it"
+  out_of_tolerance | "the result can't be worked out to within the tolerance"
 }
+
+// The edited text wouldn't be a valid description.
+pub data Unreadable { reason: Text }

@@ -1,4 +1,5 @@
 // Gives a part a new parent, and leaves it where it is on the vehicle.
+import ./checks
 import ./editing { Layout, child, is_override }
 import ./header { is_within }
 import ./lines { Line }
@@ -39,14 +40,7 @@ fn definition_of(block: Block, names: [Text]) -> Text? {
   "{origin}/{names.join("/")}"
 }
 
-// Returns the description's new text, in which the part is called `name` and is under `parent`.
-pub fn move_part(rig: Rig, part: [Text], parent: [Text], name: Text) -> Text {
-  if part.size <= 1 { fail Refusal.whole_vehicle }
-  if is_within(parent, part) { fail Refusal.under_itself }
-  destination = parent + [name]
-  if destination == part { return rig.description.source }
-  if rig.parts.has(destination) { fail Refusal.name_taken }
-
+fn moved_vehicle(rig: Rig, part: [Text], parent: [Text], name: Text) -> Block {
   var vehicle = copy rig.description.vehicle.block
   layout = Layout.of(vehicle)
   definition = definition_of(vehicle, part[1..])
@@ -62,5 +56,19 @@ pub fn move_part(rig: Rig, part: [Text], parent: [Text], name: Text) -> Text {
 
   for statement in statements(rig, part, parent) { layout.set_statement(edit block, statement) }
   layout.paste(edit vehicle, parent[1..], clipping)
-  rig.description.with_vehicle(vehicle)
+  vehicle
+}
+
+// Returns the description's new text, in which the part is called `name` and is under `parent`.
+pub fn move_part(rig: Rig, part: [Text], parent: [Text], name: Text) -> Text {
+  if part.size <= 1 { fail Refusal.whole_vehicle }
+  if is_within(parent, part) { fail Refusal.under_itself }
+  destination = parent + [name]
+  if destination == part { return rig.description.source }
+  if rig.parts.has(destination) { fail Refusal.name_taken }
+
+  text = rig.description.with_vehicle(moved_vehicle(rig, part, parent, name))
+  after = checks.read_back(text, rig)
+  if not checks.is_same_vehicle(rig, after, part, destination) { fail Refusal.out_of_tolerance }
+  text
 }

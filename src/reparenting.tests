@@ -1,4 +1,5 @@
 import ./helpers { source_of }
+import ./refusal { Unreadable }
 
 fn moved(source: Str, part: Str, parent: Str, new_name: Str? = none) -> Text {
   rig = Rig.read(source)
@@ -64,4 +65,17 @@ test "moves that can't be made" {
   expect moved(source, "v", "a") fails Refusal(:whole_vehicle)
   expect moved(source, "v/laser", "b") fails Refusal(:name_taken)
   expect moved(source, "a", "ab") succeeds
+}
+
+test "a move is refused if its result couldn't be read" {
+  source = source_of("vehicle v [ m a [ position 9e5 0 0 m ]; m b [ position -9e5 0 0 m ] ]")
+  expect moved(source, "a", "b") fails Unreadable { reason: "1800000 is too large" }
+}
+
+test "a move is refused if floats are too coarse for the tolerance" {
+  arm = "m arm [ position 1e6 1e6 1e6 m; ".repeat(50) + "]".repeat(50)
+  source = source_of(
+    "tolerance 1e-9 m 1 deg; vehicle v [ {arm}; m b [ position 1e6 1e6 1e6 m; rotation rpy 1 2 3 rad ] ]"
+  )
+  expect moved(source, "v/arm", "b") fails Refusal(:out_of_tolerance)
 }
