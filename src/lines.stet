@@ -13,6 +13,10 @@ pub data Line {
 // Something wrong in a description.
 pub data Mistake { line_number: Int, message: Text }
 
+spec fn bytes_of(words: [Word]) -> [u8] { words.flat_map(word => word.gap.bytes + word.text.bytes) }
+
+pub spec fn Line.bytes(self) -> [u8] { @indent.bytes + bytes_of(@words) + @tail.bytes }
+
 const spaces = ascii_set(" \t")
 const word_ends = ascii_set(" \t\{}")
 
@@ -26,8 +30,12 @@ fn word_size(code: Str) -> Size {
 }
 
 fn split_words(code: Str) -> List<Word> {
+  claim bytes_of(result) == code.bytes
+
   var words = List<Word>(), at = 0
   while at < code.size {
+    invariant 0 <= at <= code.size and bytes_of(words) == code.bytes[..at]
+
     start = code.skip(at, spaces)
     end = start + word_size(code[start..])
     words.push(Word { gap: code[at..start], text: code[start..end] })
@@ -38,6 +46,8 @@ fn split_words(code: Str) -> List<Word> {
 }
 
 pub fn Line.new(raw: Str, number: Int = 0) -> Line {
+  claim result.bytes() == raw.bytes
+
   start = raw.skip(0, spaces)
   rest = raw[start..]
   end = rest[..rest.find_or_end('#')].trim_end().size
@@ -45,6 +55,8 @@ pub fn Line.new(raw: Str, number: Int = 0) -> Line {
 }
 
 pub fn Line.text(self) -> Text {
+  claim result.bytes == @bytes()
+
   var text = copy @indent
   for word in @words {
     text.add(word.gap)
