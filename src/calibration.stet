@@ -92,6 +92,14 @@ fn is_as_measured(before: Rig, after: Rig, part: [Text], measurement: Measuremen
 
 // Returns the description's new text.
 pub fn calibrate(rig: Rig, part: [Text], measurement: Measurement) -> Text {
+  claim if succeeds { rig.description.is_kept_outside_vehicle(result.bytes) }
+  claim if succeeds {
+    printed = checks.read_back(result, rig)
+    checks.changes_only(rig, printed, part)
+      and is_as_measured(rig, printed, part, measurement)
+      and checks.has_same_comments(rig.description.source, result)
+  }
+
   if part.size <= 1 { fail Refusal.whole_vehicle }
   if measurement.reference is some(reference) and is_within(reference, part) {
     fail Refusal.reference_moves

@@ -33,7 +33,7 @@ fn sorted_comments(source: Str) -> List<Str> {
   source.lines().filter_map(line => line.cut('#').1).sorted()
 }
 
-fn has_same_comments(before: Str, after: Str) -> Bool {
+pub fn has_same_comments(before: Str, after: Str) -> Bool {
   sorted_comments(before) == sorted_comments(after)
 }
 

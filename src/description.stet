@@ -7,11 +7,33 @@ import ./outline { Block, Cursor }
 // A top-level block, and the bytes of the source that it was read from.
 pub data Section { block: Block, start: Size, end: Size }
 
+spec fn Section.is_read_from(self, source: [u8]) -> Bool {
+  @start <= @end <= source.size and @block.bytes() == source[@start..@end]
+}
+
 pub type Description {
   pub readonly source: Text,
   pub readonly tolerance: Tolerance,
   pub readonly assemblies: List<Section>,
   pub readonly vehicle: Section,
+}
+  claim @vehicle.is_read_from(@source.bytes)
+  claim every assembly in @assemblies {
+    assembly.is_read_from(@source.bytes)
+      and (assembly.end <= @vehicle.start or @vehicle.end <= assembly.start)
+  }
+
+// `text` has all that was above and below the vehicle's block, byte for byte. So it has each
+// assembly's definition, at the same distance from the file's start or from its end.
+pub spec fn Description.is_kept_outside_vehicle(self, text: [u8]) -> Bool {
+  growth = text.size - @source.size
+  @vehicle.start <= @vehicle.end + growth
+    and text[..@vehicle.start] == @source.bytes[..@vehicle.start]
+    and text[@vehicle.end + growth..] == @source.bytes[@vehicle.end..]
+    and every assembly in @assemblies {
+      shift = if assembly.end <= @vehicle.start { 0 } else { growth }
+      text[assembly.start + shift..assembly.end + shift] == assembly.block.bytes()
+    }
 }
 
 const byte_order_mark = "\u{feff}"
@@ -38,10 +60,23 @@ fn unknown_statement(line: Line) -> Mistake {
 }
 
 pub fn Description.read(source: Str) -> Description {
+  claim if succeeds { result.source == source }
+
   first = if source.starts_with(byte_order_mark) { byte_order_mark.size } else { 0 }
   var cursor = Cursor { source, at: first }
   var tolerance: Tolerance? = none, assemblies = List<Section>(), vehicle: Section? = none
   loop {
+    invariant cursor.source == source
+    invariant every assembly in assemblies {
+      assembly.is_read_from(source.bytes) and assembly.end <= cursor.at
+    }
+
+    invariant if vehicle is some(seen) {
+      seen.is_read_from(source.bytes) and seen.end <= cursor.at and every assembly in assemblies {
+        assembly.end <= seen.start or seen.end <= assembly.start
+      }
+    }
+
     start = cursor.at
     item = cursor.next_item() else break
     match take item {
@@ -72,5 +107,8 @@ pub fn Description.read(source: Str) -> Description {
 
 // Returns the source with another block in place of the vehicle's. Every edit ends here.
 pub fn Description.with_vehicle(self, vehicle: Block) -> Text {
+  claim @is_kept_outside_vehicle(result.bytes)
+  claim if vehicle.bytes() == @vehicle.block.bytes() { result == @source }
+
   "{@source[..@vehicle.start]}{vehicle.text()}{@source[@vehicle.end..]}"
 }

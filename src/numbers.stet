@@ -159,6 +159,16 @@ fn set_digits(edit line: Line, number: Number, digits: Str) {
 pub fn rewrite(take line: Line, numbers: [Number], values: [F64], slack: F64) -> Line {
   require values.size == numbers.size
 
+  claim result.indent == (old line).indent and result.tail == (old line).tail
+  claim result.words.size == (old line).words.size
+  claim every position, word in (old line).words {
+    is_still_right = every at, number in numbers {
+      if number.word == position { (values[at] - number.value).abs() <= slack }
+    }
+
+    if is_still_right { result.words[position] == word }
+  }
+
   for at, number in numbers {
     if (values[at] - number.value).abs() <= slack { continue }
     set_digits(edit line, number, spell(values[at] / number.scale, slack / number.scale))

@@ -61,6 +61,17 @@ fn moved_vehicle(rig: Rig, part: [Text], parent: [Text], name: Text) -> Block {
 
 // Returns the description's new text, in which the part is called `name` and is under `parent`.
 pub fn move_part(rig: Rig, part: [Text], parent: [Text], name: Text) -> Text {
+  // A part never goes under itself or its descendant, and no other move is refused for that reason.
+  spec is_below = parent.size >= part.size and every i in 0..part.size { parent[i] == part[i] }
+  claim if is_below { fails }
+  claim if fails Refusal(:under_itself) { is_below }
+
+  claim if succeeds { rig.description.is_kept_outside_vehicle(result.bytes) }
+  claim if succeeds and parent + [name] != part {
+    checks.is_same_vehicle(rig, checks.read_back(result, rig), part, parent + [name])
+      and checks.has_same_comments(rig.description.source, result)
+  }
+
   if part.size <= 1 { fail Refusal.whole_vehicle }
   if is_within(parent, part) { fail Refusal.under_itself }
   destination = parent + [name]

@@ -23,6 +23,8 @@ fn place(placed: Placed, path: PartPath, edit all: Map<PartPath, Placed>) {
 }
 
 pub fn Rig.read(source: Str) -> Rig {
+  claim if succeeds { result.description.source == source }
+
   description = Description.read(source)
   open = description.vehicle.block.open
   vehicle = Placed { part: Frozen.of(build_vehicle(description)), on_vehicle: Pose.identity() }
