@@ -14,7 +14,7 @@ pub type Notation =
 
 // How far a quaternion or a matrix may be from a true rotation. This lets its numbers be rounded to
 // two places.
-const rounding_allowance = 0.01
+pub const rounding_allowance = 0.01
 
 fn vector(x: F64, y: F64, z: F64) -> Vector { Vector { x, y, z } }
 

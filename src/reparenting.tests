@@ -79,3 +79,9 @@ test "a move is refused if floats are too coarse for the tolerance" {
   )
   expect moved(source, "v/arm", "b") fails Refusal(:out_of_tolerance)
 }
+
+test "a loose tolerance doesn't round a quaternion or a matrix until it's no rotation" {
+  rotation = each("quaternion wxyz 1 0 0 0", "matrix 1 0 0  0 1 0  0 0 1")
+  parts = "m a [ rotation {rotation} ]; m b [ rotation rpy 10 20 30 deg ]"
+  expect moved(source_of("tolerance 1 m 45 deg; vehicle v [ {parts} ]"), "a", "b") succeeds
+}

@@ -2,7 +2,7 @@
 import extra/space { EulerOrder }
 import ./geometry { Turn, angle_between }
 import ./lines { Line }
-import ./notation { Notation, QuaternionOrder }
+import ./notation { Notation, QuaternionOrder, rounding_allowance }
 import ./numbers { Number, Reader, Unit, rewrite, transcribe }
 
 pub type Rotation {
@@ -69,8 +69,11 @@ pub fn Rotation.zero(form: Form, unit: Unit) -> Rotation {
 // may be off by `slack`, which leaves the rotation off by less than five times that.
 pub fn Rotation.rewritten(self, turn: Turn, slack: F64) -> Line {
   if angle_between(@turn, turn) <= slack { return @line }
-  values = @notation.encode(turn, @numbers.map(number => number.value), slack)
-  rewrite(@line, @numbers, values, slack)
+
+  // However much slack there is, a quaternion or a matrix has to read back as a rotation.
+  usable = min(slack, rounding_allowance / 10.0)
+  values = @notation.encode(turn, @numbers.map(number => number.value), usable)
+  rewrite(@line, @numbers, values, usable)
 }
 
 // Returns the line with the digits of `other`, or none if that has another notation or other units.
