@@ -20,12 +20,12 @@ vehicle van {
 
     mount left uses pod {
       position 40 55 0 cm
-      rotation axis_angle 0 0 1 45 deg
+      rotation axis-angle 0 0 1 45 deg
     }
 
     mount right uses pod {
       position 40 -55 0 cm
-      rotation axis_angle 0 0 1 -45 deg
+      rotation axis-angle 0 0 1 -45 deg
     }
   }
 

@@ -73,7 +73,7 @@ test "a reader that goes away ends the tool with 141" with scenarios {
 }
 
 test "calibrate overrides one instance" with scenarios {
-  turn = "      rotation axis_angle 0 0 1 45 deg\n"
+  turn = "      rotation axis-angle 0 0 1 45 deg\n"
   added = [
     "",
     "      override plate \{",

@@ -68,7 +68,7 @@ fn Sample.rotation(self) -> (Text, Matrix) {
     :euler =>
       ("rotation euler zxz {a} {b} {c} deg", about(2, a).times(about(0, b)).times(about(2, c)))
     :quaternion => ("rotation quaternion xyzw 0 {half.sin()} 0 {half.cos()}", about(1, a))
-    :axis_angle => ("rotation axis_angle -3 0 0 {a} deg", about(0, -a))
+    :axis_angle => ("rotation axis-angle -3 0 0 {a} deg", about(0, -a))
     :matrix => ("rotation matrix {cells.join(" ")}", fixed_xyz)
   }
 }

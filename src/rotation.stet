@@ -12,11 +12,17 @@ pub type Rotation {
   numbers: List<Number>,
 }
 
-pub type Form = rpy | euler | quaternion | axis_angle | matrix
+pub table Form | word: Str {
+  rpy          | "rpy"
+  euler        | "euler"
+  quaternion   | "quaternion"
+  axis_angle   | "axis-angle"
+  matrix       | "matrix"
+}
 
 fn read_notation(edit reader: Reader) -> Notation {
-  forms = "rpy, euler, quaternion, axis_angle or matrix"
-  match reader.choice(forms, Form.from_name) {
+  forms = "rpy, euler, quaternion, axis-angle or matrix"
+  match reader.choice(forms, word => Form.all.first_where(form => form.word == word)) {
     :rpy => :rpy
     :euler => :euler(reader.choice("an order of axes such as zyx or zxz", EulerOrder.from_name))
     :quaternion => :quaternion(reader.choice("wxyz or xyzw", QuaternionOrder.from_name))
@@ -62,7 +68,7 @@ pub fn Rotation.zero(form: Form, unit: Unit) -> Rotation {
     :matrix => "1 0 0  0 1 0  0 0 1"
   }
 
-  Rotation.read(Line("rotation {form.name} {rest}")) catch _ { panic("those are valid rotations") }
+  Rotation.read(Line("rotation {form.word} {rest}")) catch _ { panic("those are valid rotations") }
 }
 
 // Returns the line with as few changes as it takes to say `turn`, in the same notation. Each number

@@ -16,7 +16,7 @@ test "every notation can say: x becomes y, y becomes z, and z becomes x" {
     "euler xyz 90 90 0 deg",
     "euler zxz 90 90 0 deg",
     "quaternion wxyz 0.5 0.5 0.5 0.5",
-    "axis_angle 2 2 2 120 deg",
+    "axis-angle 2 2 2 120 deg",
     "matrix 0 0 1  1 0 0  0 1 0",
   )
 
@@ -36,7 +36,7 @@ test "a rounded matrix means the nearest rotation" {
 test "a doubtful rotation is refused" {
   no_rotation = "the matrix isn't a rotation: it scales, shears or mirrors"
   (text, message) = each(
-    ("0 0 90 deg", `expected rpy, euler, quaternion, axis_angle or matrix, but found "0"`),
+    ("0 0 90 deg", `expected rpy, euler, quaternion, axis-angle or matrix, but found "0"`),
     ("rpy 0 0 90", "a unit is missing: write one after each number, or one after them all"),
     ("rpy 0 0 90 mm", `"mm" isn't a unit of angle (deg, rad, mrad)`),
     ("euler xxy 0 0 0 deg", `expected an order of axes such as zyx or zxz, but found "xxy"`),
@@ -44,7 +44,7 @@ test "a doubtful rotation is refused" {
     ("quaternion wxyz 1 0 0 0 deg", `expected a number with no unit, but found "deg"`),
     ("quaternion wxyz 1 0 0 0.2", "the quaternion's length isn't 1"),
     ("quaternion wxyz 0 0 0 0", "the quaternion's length isn't 1"),
-    ("axis_angle 0 0 0 90 deg", "the axis has no direction"),
+    ("axis-angle 0 0 0 90 deg", "the axis has no direction"),
     ("matrix 1 0 0  0 1 0  0 0 -1", no_rotation),
     ("matrix 1.1 0 0  0 1 0  0 0 1", no_rotation),
     ("matrix 1 0.1 0  0 1 0  0 0 1", no_rotation),
@@ -69,8 +69,8 @@ test turned {
   "euler zxz 10 -20 30 deg", "-20 0 10"        => "euler zxz 10 -20 0 deg"
   "quaternion wxyz 0.707 0 0 0.707", "0 0 90"  => "quaternion wxyz 0.707 0 0 0.707"
   "quaternion xyzw 0.0 0.0 0.0 -1", "0 0 60"   => "quaternion xyzw 0.0 0.0 -0.5 -0.8660254"
-  "axis_angle 0 0 -2.0 10deg", "0 0 45"        => "axis_angle 0 0 -2.0 -45deg"
-  "axis_angle 1 1 0 10 deg", "0 0 0"           => "axis_angle 1 1 0 0 deg"
+  "axis-angle 0 0 -2.0 10deg", "0 0 45"        => "axis-angle 0 0 -2.0 -45deg"
+  "axis-angle 1 1 0 10 deg", "0 0 0"           => "axis-angle 1 1 0 0 deg"
   "matrix 1 0 0.0  0 1 0.0  0 0 1.0", "0 0 90" => "matrix 0 -1 0.0  1 0 0.0  0 0 1.0"
 }
 
@@ -92,7 +92,7 @@ test "any rotation can be written in any notation" (
     "rpy 1 rad 270 deg -5 mrad",
     "quaternion wxyz 0.71 0 0.71 0",
     "quaternion xyzw 0 0 0 -1",
-    "axis_angle 0 0 3 200 deg",
+    "axis-angle 0 0 3 200 deg",
     "matrix 0.71 -0.71 0  0.71 0.71 0  0 0 1",
   ]
 
