@@ -31,7 +31,7 @@ pub fn is_within(path: [Text], ancestor: [Text]) -> Bool {
 }
 
 fn read_kind(line: Line, word: Str) -> Text {
-  if word is "vehicle" | "assembly" | "tolerance" | "position" | "rotation" | "omit" {
+  if word is "vehicle" | "assembly" | "tolerance" | "position" | "rotation" | "omit" | "uses" {
     fail line.mistake("\"{word}\" can't open a block here")
   }
 

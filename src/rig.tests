@@ -96,6 +96,7 @@ test "mistakes with assemblies" {
     ("assembly x [ mount a uses x [] ]", "the assembly x contains itself"),
     ("assembly x [ m a uses y [] ] assembly y [ m b uses x [] ]", "the assembly x contains itself"),
     ("assembly pod []", "there's already an assembly named pod"),
+    ("assembly x [ uses pod [] ]", `"uses" can't open a block here`),
     ("assembly x [ rotation rpy 0 0 0 deg ]", "only a part can have a rotation"),
     ("assembly x [ override a [] ]", "no assembly puts a part named a here"),
     ("assembly x [ mount a []; omit a ]", "no assembly puts a part named a here"),
