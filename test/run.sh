@@ -33,6 +33,18 @@ END
 expect_exit 0 "$PROGRAM" locate van.rig laser
 expect_text out 'position 1 0.5 2 m'
 
+cp van.rig original
+expect_exit 0 "$PROGRAM" move van.rig laser --under van
+expect_text out 'position 1000 500 2000 mm # taped'
+mv out moved.rig
+expect_exit 0 "$PROGRAM" calibrate - laser --relative-to roof --position '50.1 0 0 cm' < moved.rig
+expect_text out 'position 1000 501 2000 mm # taped'
+
+expect_exit 1 "$PROGRAM" move van.rig roof --under laser
+expect_text err 'its own descendant'
+test ! -s out
+cmp van.rig original
+
 expect_exit 2 "$PROGRAM" list missing
 expect_text err 'no such file or folder'
 

@@ -1,0 +1,35 @@
+#!/bin/sh
+# Runs each command on a very wide rig, and on the deepest one that's allowed.
+set -eu
+
+awk 'BEGIN {
+  print "assembly pod {\n bracket plate {\n  scanner laser {\n   position 0 0 1 in\n  }\n }\n}"
+  print "vehicle van {"
+  for (i = 0; i < 20000; i++) {
+    print " # pod " i "\n mount m" i " uses pod {"
+    print "  position " i " 0 0 mm\n  rotation rpy 0 0 " (i % 4) * 90 " deg\n }"
+  }
+  print "}"
+}' > wide.rig
+
+test "$("$PROGRAM" list wide.rig | wc -l)" -eq 60001
+"$PROGRAM" move wide.rig m7/plate/laser --under m19999 > moved.rig
+# The new offset isn't a round number of inches, so x is only right to within the tolerance.
+"$PROGRAM" locate moved.rig m19999/laser | awk '
+  $1 == "position" { is_right = ($2 - 0.007) ^ 2 <= 0.00001 ^ 2 && $3 == 0 && $4 == 0.0254 }
+  END { exit !is_right }'
+"$PROGRAM" calibrate wide.rig m9/plate --relative-to van --position '1 2 3 m' > calibrated.rig
+"$PROGRAM" locate calibrated.rig m9/plate/laser | grep -qx 'position 1 2 3.0254 m'
+
+awk 'BEGIN {
+  print "vehicle van {"
+  for (i = 1; i < 1000; i++) print "link p" i " {\nposition 0 0 1 m\nrotation rpy 0 0 1 deg"
+  for (i = 0; i < 1000; i++) print "}"
+}' > deep.rig
+
+test "$("$PROGRAM" list deep.rig | wc -l)" -eq 1000
+"$PROGRAM" move deep.rig p999 --under van > moved.rig
+grep -qx 'position 0 0 999 m' moved.rig
+grep -qx 'rotation rpy 0 0 -81 deg' moved.rig
+"$PROGRAM" calibrate deep.rig p999 --relative-to van --position '0 0 1000 m' > calibrated.rig
+grep -qx 'position 0 0 2 m' calibrated.rig
