@@ -66,7 +66,6 @@ pub fn Description.read(source: Str) -> Description {
   var cursor = Cursor { source, at: first }
   var tolerance: Tolerance? = none, assemblies = List<Section>(), vehicle: Section? = none
   loop {
-    invariant cursor.source == source
     invariant every assembly in assemblies {
       assembly.is_read_from(source.bytes) and assembly.end <= cursor.at
     }

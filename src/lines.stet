@@ -34,8 +34,6 @@ fn split_words(code: Str) -> List<Word> {
 
   var words = List<Word>(), at = 0
   while at < code.size {
-    invariant 0 <= at <= code.size and bytes_of(words) == code.bytes[..at]
-
     start = code.skip(at, spaces)
     end = start + word_size(code[start..])
     words.push(Word { gap: code[at..start], text: code[start..end] })

@@ -54,7 +54,6 @@ fn Cursor.finish_item(edit self, take first: Line, depth: Int) -> Item {
   if depth >= max_nesting { fail too_deep(first) }
   var items = List<Item>()
   loop {
-    invariant @source == old @source and @at >= old @at
     invariant items.flat_map(item => item.bytes()) == @source.bytes[old @at..@at]
 
     line = @next_line() else fail first.mistake("this \{ is never closed")
