@@ -102,6 +102,8 @@ pub fn Layout.change_at(self, edit block: Block, names: [Text], change: fn(edit 
 // Makes the block's position or rotation say what `statement` does. Only its words are used, so a
 // line keeps its own comment, and never gets a copy of one in an assembly.
 pub fn Layout.set_statement(self, edit block: Block, statement: Line) {
+  require not statement.words.is_empty()
+
   if find_statement(block, statement.words[0].text) is some(at) {
     :line(line) = edit block.items[at] else panic("a statement is a line")
     line.words = statement.words
