@@ -13,3 +13,16 @@
 4. After a calibration the part is where it was measured, and only what's mounted on it has moved with it.
 5. No comment is lost, and a number that didn't have to change is spelled as it was.
 6. A position means the same whichever units and rotation notation it's written in. A missing unit or an ambiguous name is refused, and never guessed.
+
+## Other rules
+- A rewritten line keeps its units and its notation. A line that a move has to add is in `m`, or in `rpy` and `deg`. One that a calibration adds is written as the measurement was.
+- A number counts as unchanged if it's within a tenth of the tolerance. For an angle that's less if the part carries a long arm. A changed number gets as few decimals as will do.
+- A measurement from the parent, in the line's own units and notation, is copied digit for digit. Any other is converted, and is never rounded more coarsely than the default tolerance allows.
+- Calibrating a part of an instance writes an override even if the measurement equals the assembly's value.
+- A part can't be calibrated relative to itself or its descendant. The vehicle can't be moved or calibrated, and neither it nor an assembly has a position or a rotation.
+- Comment lines directly above a part move with it. Those above a blank line stay, and so do those in an assembly.
+- A moved part goes last in its new parent, indented to fit. An override that's left empty is removed, unless it has a comment.
+- Moving a part to the parent that it has, under the same name, prints the file unchanged. A move is refused if the new parent has another part of that name.
+- A quaternion's length, or each number of a matrix, may be off by 0.01, and it then means the nearest rotation. If an edit turns the part, all such rounded numbers are brought up to the tolerance.
+- Names and kinds have ASCII letters, digits, `_`, `.` and `-`, and don't start with `-`. A file is UTF-8, and its byte-order mark and CR LF line breaks are kept.
+- So that a float's rounding can't hide an error, a number is at most 1,000,000 m or rad, and a tolerance at least 1e-9 m and 1e-9 rad. Parts nest at most 1,000 deep, counting the vehicle. An edit whose result would break a limit is refused.
