@@ -9,12 +9,26 @@ import ./position { Position }
 import ./refusal { Refusal }
 import ./rig { Rig }
 import ./rotation { Rotation }
+import ./rules
 
 // What wasn't measured stays as it is. With no reference, it was measured from the part's parent.
 pub data Measurement {
   position: Position? = none,
   rotation: Rotation? = none,
   reference: PartPath? = none,
+}
+
+// Seen from the reference, the part is as measured, and as it was in whatever wasn't measured. This
+// is for claims, and is kept apart from `is_as_measured` so that one slip can't weaken both.
+spec fn Measurement.is_met(self, before: Rig, after: Rig, part: [Text]) -> Bool {
+  if part.is_empty() { return false }
+  reference = if @reference is some(path) { path[..] } else { part[..part.size - 1] }
+  was = rules.pose_from(before, reference, part) else return false
+  now = rules.pose_from(after, reference, part) else return false
+  at = if @position is some(measured) { measured.offset() } else { was.at }
+  turn = if @rotation is some(measured) { measured.turn } else { was.turn }
+  tolerance = before.description.tolerance
+  rules.is_near(now.at, at, tolerance) and rules.is_aligned(now.turn, turn, tolerance)
 }
 
 // `frame` is the reference's pose relative to the part's parent, or none if it's the parent itself.
@@ -80,6 +94,8 @@ fn calibrated_vehicle(rig: Rig, part: [Text], measurement: Measurement) -> Block
 
 // Returns whether the part is now where it was measured, and whatever wasn't measured is as it was.
 fn is_as_measured(before: Rig, after: Rig, part: [Text], measurement: Measurement) -> Bool {
+  claim if not part.is_empty() { result == measurement.is_met(before, after, part) }
+
   reference: PartPath = measurement.reference else part[..part.size - 1]
   was = before.relative_pose(part, reference)
   expected = Pose {
@@ -94,10 +110,10 @@ fn is_as_measured(before: Rig, after: Rig, part: [Text], measurement: Measuremen
 pub fn calibrate(rig: Rig, part: [Text], measurement: Measurement) -> Text {
   claim if succeeds { rig.description.is_kept_outside_vehicle(result.bytes) }
   claim if succeeds {
-    printed = checks.read_back(result, rig)
-    checks.changes_only(rig, printed, part)
-      and is_as_measured(rig, printed, part, measurement)
-      and checks.has_same_comments(rig.description.source, result)
+    printed = Rig.read(result)
+    rules.leaves_others_alone(rig, printed, part)
+      and measurement.is_met(rig, printed, part)
+      and rules.keeps_comments(rig.description.source, result)
   }
 
   if part.size <= 1 { fail Refusal.whole_vehicle }

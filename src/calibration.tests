@@ -1,8 +1,7 @@
 import ./helpers { source_of }
 
 // `statement` is a position or a rotation, as a description would have it.
-fn calibrated(source: Str, part: Str, statement: Str, reference: Str? = none) -> Text {
-  rig = Rig.read(source)
+fn measurement_of(rig: Rig, statement: Str, reference: Str?) -> Measurement {
   var measurement = Measurement {}
   if reference is some(name) { measurement.reference = rig.find(name) }
   if statement.starts_with("position") {
@@ -11,7 +10,12 @@ fn calibrated(source: Str, part: Str, statement: Str, reference: Str? = none) ->
     measurement.rotation = Rotation.read(Line(statement))
   }
 
-  calibrate(rig, rig.find(part), measurement)
+  measurement
+}
+
+fn calibrated(source: Str, part: Str, statement: Str, reference: Str? = none) -> Text {
+  rig = Rig.read(source)
+  calibrate(rig, rig.find(part), measurement_of(rig, statement, reference))
 }
 
 const van = source_of("""
@@ -60,4 +64,36 @@ test "calibrations that can't be made" {
   expect calibrated(van, "roof", "position 0 0 0 m", each("roof", "eye")) fails Refusal(
     :reference_moves
   )
+}
+
+fn rig_with_eye(lines: Str) -> Rig {
+  Rig.read(
+    source_of("tolerance 1 mm 1 deg; vehicle v [ m a [ position 0 0 2 m; m eye [ {lines} ] ] ]")
+  )
+}
+
+// Returns whether the check accepts `lines` for a part that had none, and was measured as
+// `statement`.
+fn accepts(statement: Str, reference: Str?, lines: Str) -> Bool {
+  before = rig_with_eye("")
+  measurement = measurement_of(before, statement, reference)
+  is_as_measured(before, rig_with_eye(lines), before.find("eye"), measurement)
+}
+
+test accepts {
+  "position 0 0 5 mm", none, "position 0 0 5.9 mm"                              => true
+  "position 0 0 5 mm", none, "position 0 0 6.1 mm"                              => false
+  "position 0 0 5 mm", none, "position 0 0 5 mm; rotation rpy 0 0 1.1 deg"      => false
+  "position 0 0 5 m", "v", "position 0 0 3 m"                                   => true
+  "position 0 0 5 m", "v", "position 0 0 5 m"                                   => false
+  "rotation rpy 0 0 5 deg", none, "rotation rpy 0 0 5.9 deg"                    => true
+  "rotation rpy 0 0 5 deg", none, "rotation rpy 0 0 6.1 deg"                    => false
+  "rotation rpy 0 0 5 deg", none, "rotation rpy 0 0 5 deg; position 1.1 0 0 mm" => false
+}
+
+test "a calibration is refused if floats are too coarse for the tolerance" {
+  tip = "m eye []; m b [ rotation rpy 1 2 3 rad ]"
+  arm = "m arm [ position 1e6 1e6 1e6 m; ".repeat(50) + tip + "]".repeat(50)
+  source = source_of("tolerance 1e-9 m 1 deg; vehicle v [ {arm} ]")
+  expect calibrated(source, "eye", "position 0.1 0.2 0.3 m", "b") fails Refusal(:out_of_tolerance)
 }

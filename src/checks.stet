@@ -4,6 +4,7 @@ import ./geometry { Pose, Tolerance, angle_between }
 import ./header { PartPath, is_within }
 import ./refusal { Unreadable }
 import ./rig { Rig }
+import ./rules
 
 pub fn is_close(a: Pose, b: Pose, tolerance: Tolerance) -> Bool {
   (a.at - b.at).length() <= tolerance.distance and angle_between(a.turn, b.turn) <= tolerance.angle
@@ -12,6 +13,8 @@ pub fn is_close(a: Pose, b: Pose, tolerance: Tolerance) -> Bool {
 // Returns whether the part at `from` is now at `to` with all that was on it, and every part is
 // where it was on the vehicle.
 pub fn is_same_vehicle(before: Rig, after: Rig, from: [Text], to: [Text]) -> Bool {
+  claim result == rules.is_move(before, after, from, to)
+
   after.parts.size == before.parts.size and before.parts.all((path, was) => {
     new_path: PartPath = if is_within(path, from) { to + path[from.size..] } else { path }
     after.parts.get(new_path) is some(now)
@@ -20,11 +23,14 @@ pub fn is_same_vehicle(before: Rig, after: Rig, from: [Text], to: [Text]) -> Boo
   })
 }
 
-// Returns whether the rig has the same parts, and all but `part` sit on their parents exactly as
-// they did.
+// Returns whether the rig has the same parts, of the same kinds, and all but `part` sit on their
+// parents exactly as they did.
 pub fn changes_only(before: Rig, after: Rig, part: [Text]) -> Bool {
+  claim result == rules.leaves_others_alone(before, after, part)
+
   after.parts.size == before.parts.size and before.parts.all((path, was) => {
     after.parts.get(path) is some(now)
+      and now.part.kind == was.part.kind
       and (path == part or now.part.local_pose() == was.part.local_pose())
   })
 }
@@ -34,6 +40,8 @@ fn sorted_comments(source: Str) -> List<Str> {
 }
 
 pub fn has_same_comments(before: Str, after: Str) -> Bool {
+  claim if result { rules.keeps_comments(before, after) }
+
   sorted_comments(before) == sorted_comments(after)
 }
 

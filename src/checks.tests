@@ -16,6 +16,8 @@ test is_move_of_a {
   "m b [ m a [ rotation rpy 1.1 0 0 deg; m tip [ position 1 0 0 m ] ] ]" => false
   "m b [ m a [ rotation rpy 0 0 0.9 deg; m tip [ position 1 0 0 m ] ] ]" => false
   "m b [ m a [ m tip [ position 1 0 0 m ] ] ]; m a []"                   => false
+  "m b [ x a [ m tip [ position 1 0 0 m ] ] ]"                           => false
+  "x b [ m a [ m tip [ position 1 0 0 m ] ] ]"                           => false
   "m b [ m a []; m tip [ position 1 0 0 m ] ]"                           => false
   "m a [ m tip [ position 1 0 0 m ] ]; m b []"                           => false
 }
@@ -25,10 +27,12 @@ fn changes_only_a(after: Str) -> Bool {
 }
 
 test changes_only_a {
-  "m a [ position 1 0 0 m; m tip [] ]"  => true
-  "m a [ m tip [ position 1 0 0 um ] ]" => false
-  "m a [ m tip [] ]; m b []"            => false
-  "m a [ m top [] ]"                    => false
+  "m a [ position 1 0 0 m; m tip [] ]"          => true
+  "m a [ m tip [ position 1 0 0 um ] ]"         => false
+  "m a [ m tip [] ]; m b []"                    => false
+  "m a [ m tip [ rotation rpy 0 0 1e-6 deg ] ]" => false
+  "x a [ m tip [] ]"                            => false
+  "m a [ m top [] ]"                            => false
 }
 
 test has_same_comments {

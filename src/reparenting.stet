@@ -8,6 +8,7 @@ import ./position { Position }
 import ./refusal { Refusal }
 import ./rig { Rig }
 import ./rotation { Rotation }
+import ./rules
 
 // Returns the lines that place the part under `parent`. A line that the part didn't have is only
 // added if it's needed.
@@ -67,9 +68,10 @@ pub fn move_part(rig: Rig, part: [Text], parent: [Text], name: Text) -> Text {
   claim if fails Refusal(:under_itself) { is_below }
 
   claim if succeeds { rig.description.is_kept_outside_vehicle(result.bytes) }
+  claim if succeeds and parent + [name] == part { result == rig.description.source }
   claim if succeeds and parent + [name] != part {
-    checks.is_same_vehicle(rig, checks.read_back(result, rig), part, parent + [name])
-      and checks.has_same_comments(rig.description.source, result)
+    rules.is_move(rig, Rig.read(result), part, parent + [name])
+      and rules.keeps_comments(rig.description.source, result)
   }
 
   if part.size <= 1 { fail Refusal.whole_vehicle }

@@ -3,6 +3,7 @@ import ./description { Description }
 import ./geometry { Pose, Tolerance }
 import ./header { PartPath, is_within, read_name, split_path }
 import ./parts { Part, build_vehicle }
+import ./rules
 
 pub data Placed { part: Frozen<Part>, on_vehicle: Pose }
 
@@ -51,6 +52,8 @@ pub fn Rig.get(self, path: [Text]) -> read Placed {
 
 // Returns where a part is, and how it's turned, along the axes of `reference`.
 pub fn Rig.relative_pose(self, part: [Text], reference: [Text]) -> Pose {
+  claim rules.pose_from(self, reference, part) is some(pose) and identical(result, pose)
+
   @get(reference).on_vehicle.inverse().times(@get(part).on_vehicle)
 }
 
