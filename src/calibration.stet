@@ -48,6 +48,22 @@ fn rotation_line(current: Rotation, measured: Rotation, frame: Pose?, slack: F64
   current.transcribed(measured) else current.rewritten(measured.turn, slack)
 }
 
+// A loose tolerance is no reason to throw away digits that someone has measured.
+fn rounding_tolerance(stated: Tolerance) -> Tolerance {
+  claim if stated.distance > 0.0 {
+    0.0 < result.distance <= stated.distance and result.distance <= default_tolerance.distance
+  }
+
+  claim if stated.angle > 0.0 {
+    0.0 < result.angle <= stated.angle and result.angle <= default_tolerance.angle
+  }
+
+  Tolerance {
+    distance: min(stated.distance, default_tolerance.distance),
+    angle: min(stated.angle, default_tolerance.angle),
+  }
+}
+
 // Returns the lines that say what was measured. Each is written as the part's own is, or else as
 // the measurement was.
 fn statements(rig: Rig, path: [Text], measurement: Measurement) -> List<Line> {
@@ -59,13 +75,7 @@ fn statements(rig: Rig, path: [Text], measurement: Measurement) -> List<Line> {
     none
   }
 
-  // A loose tolerance is no reason to throw away digits that someone has measured.
-  stated = rig.description.tolerance
-  slack = rig.slack(path, Tolerance {
-    distance: min(stated.distance, default_tolerance.distance),
-    angle: min(stated.angle, default_tolerance.angle),
-  })
-
+  slack = rig.slack(path, rounding_tolerance(rig.description.tolerance))
   var all = List<Line>()
   if measurement.position is some(measured) {
     all.push(position_line(part.position else measured, measured, frame, slack.distance))

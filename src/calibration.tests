@@ -44,6 +44,20 @@ test "other measurements are converted, and a loose tolerance doesn't round them
     == van.replace("1 0.0 0.0 0.0", "0.8 0.6 0.0 0.0")
 }
 
+test "a converted measurement is rounded by the finer of the stated and the default tolerance" {
+  (tolerance, offset, yaw) = each(
+    ("5 mm 1 deg", "0.03937", "0.0573"),
+    ("1e-9 m 1 deg", "0.039370079", "0.0573"),
+    ("5 mm 1e-9 rad", "0.03937", "0.05729578"),
+  )
+
+  source = source_of(
+    "tolerance {tolerance}; vehicle v [ m a [ position 0 0 0 in; rotation rpy 0 0 0 deg ] ]"
+  )
+  expect calibrated(source, "a", "position 0 0 1 mm") == source.replace("0 in", "{offset} in")
+  expect calibrated(source, "a", "rotation rpy 0 0 1 mrad") == source.replace("0 deg", "{yaw} deg")
+}
+
 test "a measurement from another part is made relative to the parent" {
   expect calibrated(van, "eye", "position 100 30 200 cm", "van")
     == van.replace("eye \{\n", "eye \{\n      position 30 0 0 cm\n")
