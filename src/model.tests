@@ -4,41 +4,12 @@ import ./calibration { Measurement, calibrate }
 import ./geometry { Vector }
 import ./helpers { source_of }
 import ./lines { Line }
+import ./matrix { Matrix }
 import ./position { Position }
 import ./refusal { Refusal }
 import ./reparenting { move_part }
 import ./rig { Rig }
 import ./rotation { Rotation }
-
-// A rigid transform as a four by four matrix, row by row.
-data Matrix { cells: List<F64> }
-
-fn Matrix.of(cell: fn(Int, Int) -> F64) -> Matrix {
-  Matrix { cells: List.filled_by(16, at => cell(at / 4, at % 4)) }
-}
-
-fn Matrix.identity() -> Matrix {
-  Matrix.of((row, column) => if row == column { 1.0 } else { 0.0 })
-}
-
-fn Matrix.at(self, row: Int, column: Int) -> F64 { @cells[row * 4 + column] }
-fn Matrix.set(edit self, row: Int, column: Int, value: F64) { @cells[row * 4 + column] = value }
-
-fn Matrix.times(self, other: Matrix) -> Matrix {
-  Matrix.of((row, column) => [0, 1, 2, 3].sum(k => @at(row, k) * other.at(k, column)))
-}
-
-fn Matrix.inverse(self) -> Matrix {
-  guess = Matrix.of((row, column) => {
-    if row == 3 { return @at(row, column) }
-    if column < 3 { @at(column, row) } else { -[0, 1, 2].sum(k => @at(k, row) * @at(k, 3)) }
-  })
-
-  // Transposing alone would double the model's rounding error at each calibration, so this adds a
-  // step of Newton's method.
-  (product, identity) = (@times(guess), Matrix.identity())
-  guess.times(Matrix.of((row, column) => 2.0 * identity.at(row, column) - product.at(row, column)))
-}
 
 fn about(axis: Int, degrees: Int) -> Matrix {
   angle = F64(degrees).to_radians()
