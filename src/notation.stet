@@ -18,6 +18,14 @@ pub const rounding_allowance = 0.01
 
 fn vector(x: F64, y: F64, z: F64) -> Vector { Vector { x, y, z } }
 
+// Returns the axis at a length of 1, or none if it's zero. It's scaled up first, since the squares
+// of very small numbers lose their digits.
+fn direction_of(axis: Vector) -> Vector? {
+  largest = axis.max_abs_component()
+  if largest == 0.0 { return none }
+  vector(axis.x / largest, axis.y / largest, axis.z / largest).normalize()
+}
+
 fn from_quaternion(x: F64, y: F64, z: F64, w: F64) -> Turn? {
   length = (x * x + y * y + z * z + w * w).sqrt()
   if (length - 1.0).abs() > rounding_allowance { return none }
@@ -53,7 +61,8 @@ pub fn Notation.decode(self, values: [F64]) -> Turn? {
     :euler(order) => Turn.from_euler(order, values[0], values[1], values[2])
     :quaternion(:wxyz) => from_quaternion(values[1], values[2], values[3], values[0])
     :quaternion(:xyzw) => from_quaternion(values[0], values[1], values[2], values[3])
-    :axis_angle => Turn.from_axis_angle(vector(values[0], values[1], values[2]), values[3])
+    :axis_angle =>
+      Turn.from_axis_angle(try direction_of(vector(values[0], values[1], values[2])), values[3])
     :matrix => from_matrix(values)
   }
 }
@@ -105,7 +114,7 @@ fn to_quaternion(turn: Turn, order: QuaternionOrder, previous: [F64]) -> List<F6
 // Keeps the previous axis, at the length that it was written, if the rotation is still about it.
 fn to_axis_angle(turn: Turn, previous: [F64], slack: F64) -> List<F64> {
   written = vector(previous[0], previous[1], previous[2])
-  direction = written.normalize() else panic("the previous numbers are a rotation")
+  direction = direction_of(written) else panic("the previous numbers are a rotation")
   spin = turn.to_rotation_vector()
   along = spin.dot(direction)
   (axis, angle) = if (spin - direction * along).length() <= slack {

@@ -28,6 +28,13 @@ test "a quaternion's order matters, and its sign and its rounding don't" {
   expect miss("quaternion xyzw -0.707 0 0 -0.707", 1.0, -3.0, 2.0) < 1e-12
 }
 
+test "an axis may be of any length" {
+  size = each("1e-320", "1e-200", "1e-160", "1e6")
+  text = "axis-angle {size} {size} {size} 120 deg"
+  expect miss(text, 3.0, 1.0, 2.0) < 1e-12
+  expect turned(text, "-90 -90 0") == text.replace("120 deg", "-120 deg")
+}
+
 test "a rounded matrix means the nearest rotation" {
   half = F64(0.5).sqrt()
   expect miss("matrix 0.71 -0.71 0  0.71 0.71 0  0 0 1", -half, 3.0 * half, 3.0) < 1e-12
