@@ -16,6 +16,9 @@ pub type Notation =
 // two places.
 pub const rounding_allowance = 0.01
 
+// The factor lets a number be off by just the allowance, however that rounds.
+fn is_beyond_rounding(error: F64) -> Bool { error.abs() > rounding_allowance * 1.000001 }
+
 fn vector(x: F64, y: F64, z: F64) -> Vector { Vector { x, y, z } }
 
 // Returns the axis at a length of 1, or none if it's zero. It's scaled up first, since the squares
@@ -28,7 +31,7 @@ fn direction_of(axis: Vector) -> Vector? {
 
 fn from_quaternion(x: F64, y: F64, z: F64, w: F64) -> Turn? {
   length = (x * x + y * y + z * z + w * w).sqrt()
-  if (length - 1.0).abs() > rounding_allowance { return none }
+  if is_beyond_rounding(length - 1.0) { return none }
   Turn { parts: [x, y, z, w] }.normalize()
 }
 
@@ -47,7 +50,7 @@ fn from_matrix(rows: [F64]) -> Turn? {
   }
 
   error = nearest - written
-  if [error.x, error.y, error.z].any(column => column.max_abs_component() > rounding_allowance) {
+  if [error.x, error.y, error.z].any(column => is_beyond_rounding(column.max_abs_component())) {
     return none
   }
 

@@ -40,6 +40,12 @@ test "a rounded matrix means the nearest rotation" {
   expect miss("matrix 0.71 -0.71 0  0.71 0.71 0  0 0 1", -half, 3.0 * half, 3.0) < 1e-12
 }
 
+test "a quaternion or a matrix may be off by 0.01, and no more" {
+  form = each("quaternion wxyz N 0 0 0", "matrix 1 0 0  0 N 0  0 0 1")
+  expect miss(form.replace("N", each("0.99", "1.01")), 1.0, 2.0, 3.0) < 1e-12
+  expect rotation(form.replace("N", each("0.98999", "1.01001"))) fails Mistake { .. }
+}
+
 test "a doubtful rotation is refused" {
   no_rotation = "the matrix isn't a rotation: it scales, shears or mirrors"
   (text, message) = each(
