@@ -14,7 +14,7 @@ pub fn pick<T: Copy>(edit rng: Rng, choices: [T]) -> T {
   rng.choice(choices) else panic("there's a choice")
 }
 
-data Scale { symbol: Text, size: F64 }
+pub data Scale { symbol: Text, size: F64 }
 
 pub const lengths: List<Scale> = [
   Scale { symbol: "m", size: 1.0 },
