@@ -38,6 +38,10 @@ fn is_blank_at(block: Block, at: Int) -> Bool {
   block.items.get(at) is some(:line(line)) and line.is_blank()
 }
 
+fn is_comment_at(block: Block, at: Int) -> Bool {
+  block.items.get(at) is some(:line(line)) and line.is_comment()
+}
+
 fn find_statement(block: Block, keyword: Str) -> Size? {
   block.items.find_where(item => item is :line(line) and line.word(0) == keyword)
 }
@@ -81,7 +85,7 @@ pub fn is_override(block: Block) -> Bool { block.open.word(0) == "override" }
 
 fn says_nothing(block: Block) -> Bool {
   is_override(block)
-    and block.items.is_empty()
+    and block.items.all(item => item is :line(line) and line.is_blank())
     and block.open.comment() is none
     and block.close.comment() is none
 }
@@ -93,7 +97,9 @@ pub fn Layout.change_at(self, edit block: Block, names: [Text], change: fn(edit 
   at = @find_or_override(edit block, name)
   :block(inner) = edit block.items[at] else panic("a child is a block")
   @change_at(edit inner, names[1..], change)
-  if says_nothing(inner) {
+
+  // A comment above the override is about that part, and mustn't pass to whatever comes next.
+  if says_nothing(inner) and not is_comment_at(block, at - 1) {
     _ = block.items.remove(at)
     close_gap(edit block, at)
   }
@@ -120,7 +126,7 @@ pub fn Layout.set_statement(self, edit block: Block, statement: Line) {
 fn Layout.cut_child(self, edit block: Block, name: Str) -> Clipping {
   at = @find_or_override(edit block, name)
   var start = at
-  while block.items.get(start - 1) is some(:line(line)) and line.is_comment() { start -= 1 }
+  while is_comment_at(block, start - 1) { start -= 1 }
 
   omission = @line_for(block, "omit {name}")
   :block(inner) = block.items.remove(at) else panic("a child is a block")

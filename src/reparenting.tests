@@ -47,6 +47,22 @@ test "a part that leaves an instance keeps its overrides, and its link to the as
     == source_of("{pod} vehicle v [ {after} ]")
 }
 
+test "an override that's emptied keeps the comment above it from passing to the next part" {
+  pod = "assembly pod [ m plate [] ]"
+  before = "m a uses pod [ # bent; override plate [ m eye [] ]; m next [] ]; m b []"
+  after = "m a uses pod [ # bent; override plate []; m next [] ]; m b [ m eye [] ]"
+  expect moved(source_of("{pod} vehicle v [ {before} ]"), "eye", "b")
+    == source_of("{pod} vehicle v [ {after} ]")
+}
+
+test "an override that's left with only blank lines is removed" {
+  source = source_of(
+    "assembly pod [ m plate [] ] vehicle v [ m a uses pod [ override plate [ m eye [] ] ]; m b [] ]"
+  )
+  spaced = source.replace("      m eye \{\n      }\n", "\n      m eye \{\n      }\n\n")
+  expect spaced != source and moved(spaced, "eye", "b") == moved(source, "eye", "b")
+}
+
 test "the far end of a long arm stays within the tolerance too" {
   source = source_of("""
     tolerance 1 mm 5 deg
