@@ -20,9 +20,10 @@ import ./rotation { Form, Rotation }
 pub data Edit {
   from: PartPath,
   to: PartPath,
-  text: Text,                 // What the program printed.
-  expected: List<ModelPart>,  // What the model says that should stand for.
-  tolerance: Tolerance,       // How far off the part and all that's on it may be.
+  measurement: Measurement? = none,  // This is none for a move.
+  text: Text,                        // What the program printed.
+  expected: List<ModelPart>,         // What the model says that should stand for.
+  tolerance: Tolerance,              // How far off the part and all that's on it may be.
 }
 
 pub fn is_on(path: [Text], ancestor: [Text]) -> Bool { path.first_items(ancestor.size) == ancestor }
@@ -96,7 +97,8 @@ fn try_calibration(edit rng: Rng, rig: Rig, model: DrawnRig, path: PartPath) -> 
     angle: min(model.tolerance.angle, usual_tolerance.angle),
   }
 
-  Edit { from: path, to: path, text: calibrate(rig, path, measurement), expected, tolerance }
+  text = calibrate(rig, path, measurement)
+  Edit { from: path, to: path, measurement, text, expected, tolerance }
 }
 
 // Calls `check` with the first description, and with the rig before and after each edit.
