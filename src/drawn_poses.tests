@@ -88,7 +88,7 @@ pub fn draw_position(edit rng: Rng) -> Statement {
   }
 }
 
-fn draw_three_angles(edit rng: Rng) -> Statement {
+pub fn draw_three_angles(edit rng: Rng) -> Statement {
   amounts = [draw_angle(edit rng), draw_angle(edit rng), draw_angle(edit rng)]
   numbers = with_units(edit rng, amounts, angles)
   is_rpy = rng.chance(0.4)

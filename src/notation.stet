@@ -82,19 +82,24 @@ fn wrap_angle(angle: F64, previous: F64, slack: F64) -> F64 {
 // Several sets of Euler angles give the same rotation. This picks one that changes the fewest.
 fn to_euler(turn: Turn, order: EulerOrder, previous: [F64], slack: F64) -> List<F64> {
   (first, second, third) = turn.to_euler(order)
-  var candidates: List<[F64; 3]> = [
+  solutions: List<[F64; 3]> = [
     [first, second, third],
     [first + pi, if order.repeats { -second } else { pi - second }, third + pi],
   ]
 
   // In gimbal lock only the sum or the difference of the outer angles counts, so either can stay.
-  // The third is tried first, since in rpy that keeps the roll and changes the yaw.
-  for sign in [1.0, -1.0] {
-    keeps_first = [previous[0], second, third + sign * (first - previous[0])]
-    keeps_third = [first + sign * (third - previous[2]), second, previous[2]]
-    for angles in [keeps_third, keeps_first] {
-      if angle_between(Turn.from_euler(order, angles[0], angles[1], angles[2]), turn) <= slack {
-        candidates.push(angles)
+  // The third is tried first, since in rpy that keeps the roll and changes the yaw. Just beside the
+  // lock, the middle angle may be that of either solution.
+  var candidates = copy solutions
+  for solution in solutions {
+    [a, b, c] = solution
+    for sign in [1.0, -1.0] {
+      keeps_first = [previous[0], b, c + sign * (a - previous[0])]
+      keeps_third = [a + sign * (c - previous[2]), b, previous[2]]
+      for angles in [keeps_third, keeps_first] {
+        if angle_between(Turn.from_euler(order, angles[0], angles[1], angles[2]), turn) <= slack {
+          candidates.push(angles)
+        }
       }
     }
   }

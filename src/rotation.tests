@@ -87,6 +87,12 @@ test turned {
   "matrix 1 0 0.0  0 1 0.0  0 0 1.0", "0 0 90" => "matrix 0 -1 0.0  1 0 0.0  0 0 1.0"
 }
 
+test "an angle that's still right stays, just beyond gimbal lock too" {
+  line = rotation("rpy 0.0 -90.0000000446 270 deg")
+    .rewritten(rotation("rpy 0 -90.0000000446 252.3 deg").turn, 1e-9)
+  expect line.text() == "rotation rpy 0.0 -90.0000000446 252.3 deg"
+}
+
 // An angle on or near a multiple of 45 degrees, which is where notations have their special cases.
 data Angle { eighths: u8, nudge: i8, smallness: u8 }
 
