@@ -64,6 +64,10 @@ fn Layout.start_paragraph(self, edit block: Block) {
 
 // Removes the blank line that's left over after the items at `at` were taken out.
 fn close_gap(edit block: Block, at: Size) {
+  claim block.items == (old block).items or any gap in 0..(old block).items.size {
+    is_blank_at(old block, gap) and block.items == (old block).items.without(gap)
+  }
+
   if is_blank_at(block, at - 1) and (at == block.items.size or is_blank_at(block, at)) {
     _ = block.items.remove(at - 1)
   } else if at == 0 and is_blank_at(block, 0) {
@@ -105,10 +109,34 @@ pub fn Layout.change_at(self, edit block: Block, names: [Text], change: fn(edit 
   }
 }
 
+// The line at `at` is new, if none had that keyword, or else is one that had it, with its indent
+// and its comment. All the other items are as they were.
+spec fn sets_one_line(before: [Item], after: [Item], at: Int, keyword: Str) -> Bool {
+  if not (0 <= at < after.size) { return false }
+  if after.size != before.size {
+    return after.without(at) == before
+      and every item in before { not (item is :line(line) and line.word(0) == keyword) }
+  }
+
+  after.without(at) == before.without(at)
+    and before[at] is :line(was)
+    and after[at] is :line(now)
+    and was.word(0) == keyword
+    and now.indent == was.indent
+    and now.tail == was.tail
+}
+
 // Makes the block's position or rotation say what `statement` does. Only its words are used, so a
 // line keeps its own comment, and never gets a copy of one in an assembly.
 pub fn Layout.set_statement(self, edit block: Block, statement: Line) {
   require not statement.words.is_empty()
+
+  claim block.open == (old block).open and block.close == (old block).close
+  claim any at in 0..block.items.size {
+    block.items[at] is :line(line)
+      and line.words == statement.words
+      and sets_one_line((old block).items, block.items, at, statement.words[0].text)
+  }
 
   if find_statement(block, statement.words[0].text) is some(at) {
     :line(line) = edit block.items[at] else panic("a statement is a line")
@@ -157,6 +185,8 @@ pub fn Layout.cut(self, edit vehicle: Block, names: [Text]) -> Clipping {
 
 // A line that's indented less than its block, such as a comment in the margin, stays where it is.
 fn reindent_line(edit line: Line, from: Str, to: Str) {
+  claim line.words == (old line).words and line.tail == (old line).tail
+
   if not line.is_blank() and line.indent.strip_prefix(from) is some(rest) {
     line.indent = "{to}{rest}"
   }

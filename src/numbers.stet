@@ -182,6 +182,19 @@ pub fn rewrite(take line: Line, numbers: [Number], values: [F64], slack: F64) ->
 pub fn transcribe(take line: Line, numbers: [Number], other: Line, others: [Number]) -> Line? {
   require others.size == numbers.size
 
+  claim if result is some(copied) {
+    copied.words.size == (old line).words.size and every position, word in (old line).words {
+      is_equal = every at, number in numbers {
+        if number.word == position { others[at].value == number.value }
+      }
+
+      if is_equal { copied.words[position] == word }
+    }
+  }
+
+  // Digits are never copied from one unit to another.
+  claim (result is not none) == every at, number in numbers { others[at].scale == number.scale }
+
   for at, number in numbers {
     if others[at].scale != number.scale { return none }
     if others[at].value == number.value { continue }
