@@ -118,6 +118,11 @@ fn is_as_measured(before: Rig, after: Rig, part: [Text], measurement: Measuremen
 
 // Returns the description's new text.
 pub fn calibrate(rig: Rig, part: [Text], measurement: Measurement) -> Text {
+  // A part is never measured from what moves with it, and no other reference is refused for that.
+  spec moves_too = measurement.reference is some(path) and rules.is_at_or_below(path, part)
+  claim if moves_too { fails }
+  claim if fails Refusal(:reference_moves) { moves_too }
+
   claim if succeeds { rig.description.is_kept_outside_vehicle(result.bytes) }
   claim if succeeds {
     printed = Rig.read(result)

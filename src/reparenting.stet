@@ -63,7 +63,7 @@ fn moved_vehicle(rig: Rig, part: [Text], parent: [Text], name: Text) -> Block {
 // Returns the description's new text, in which the part is called `name` and is under `parent`.
 pub fn move_part(rig: Rig, part: [Text], parent: [Text], name: Text) -> Text {
   // A part never goes under itself or its descendant, and no other move is refused for that reason.
-  spec is_below = parent.size >= part.size and every i in 0..part.size { parent[i] == part[i] }
+  spec is_below = rules.is_at_or_below(parent, part)
   claim if is_below { fails }
   claim if fails Refusal(:under_itself) { is_below }
 

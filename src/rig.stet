@@ -34,8 +34,29 @@ pub fn Rig.read(source: Str) -> Rig {
   Rig { description, parts }
 }
 
+spec fn ends_with(path: [Text], end: [Text]) -> Bool {
+  path.size >= end.size and path[path.size - end.size..] == end
+}
+
 // Finds a part by its whole path, or else by an end of its path that no other part shares.
 pub fn Rig.find(self, name: Str) -> PartPath {
+  spec given = split_path(name)
+  claim if @parts.has(given) { succeeds and result == given }
+  claim if succeeds { @parts.has(result) and ends_with(result, given) }
+
+  // An end that two paths share is never guessed at, and one that only one has is never refused.
+  claim if succeeds and result != given {
+    every path, _ in @parts {
+      if ends_with(path, given) { path == result }
+    }
+  }
+
+  claim if fails :unknown(_) {
+    every path, _ in @parts { not ends_with(path, given) }
+  }
+
+  claim if fails :ambiguous(_, _) { @parts.keys().count(path => ends_with(path, given)) >= 2 }
+
   names = split_path(name)
   if @parts.has(names) { return names }
   matches = @parts.keys().filter(path => path.last_items(names.size) == names)
