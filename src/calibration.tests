@@ -31,7 +31,8 @@ const van = source_of("""
   """)
 
 test "digits are copied as they were measured, if the units and the notation match" {
-  expect calibrated(van, "roof", "position 1 0.00123456789 2.10 m")
+  reference: Str? = each(none, "van")
+  expect calibrated(van, "roof", "position 1 0.00123456789 2.10 m", reference)
     == van.replace("1.0 0.0 2.0 m", "1.0 0.00123456789 2.10 m")
   expect calibrated(van, "eye", "rotation quaternion wxyz 0.924 0 0 0.383")
     == van.replace("1 0.0 0.0 0.0", "0.924 0.0 0.0 0.383")

@@ -10,6 +10,9 @@ test "each section knows where it is in the source" {
 
 test "a file may state its tolerance" {
   expect Description.read(van).tolerance == default_tolerance
+  stated = Description.read("{van}tolerance 0.01 mm 0.001 deg").tolerance
+  expect (stated.distance - default_tolerance.distance).abs() < 1e-18
+  expect (stated.angle - default_tolerance.angle).abs() < 1e-18
   expect Description.read("{van}tolerance 2 mm 4mrad").tolerance
     == Tolerance { distance: 0.002, angle: 0.004 }
   expect Description.read("{van}tolerance 1e-7 cm 1e-6 mrad") succeeds
@@ -25,6 +28,8 @@ test "mistakes at the top level" {
     ("position 0 0 0 m", 3, unknown),
     ("tolerance 1 mm 1 deg\ntolerance 1 mm 1 deg", 4, "the tolerance is given twice"),
     ("tolerance 0 mm 1 deg", 3, too_fine),
+    ("tolerance 9e-10 m 1 deg", 3, too_fine),
+    ("tolerance 1 mm 9e-10 rad", 3, too_fine),
     ("tolerance 1 mm -1 deg", 3, too_fine),
   )
 

@@ -26,5 +26,8 @@ test "braces have to pair up" {
 
 test "nesting is limited" {
   expect first_block("a \{\n".repeat(1000) + "}\n".repeat(1000)).items.size == 1
-  expect first_block("a \{\n".repeat(1001)) fails Mistake { line_number: 1001, .. }
+  expect first_block("a \{\n".repeat(1001)) fails Mistake {
+    line_number: 1001,
+    message: "parts are nested more than 1000 deep",
+  }
 }

@@ -24,6 +24,12 @@ test "only the numbers that have to change do, and a line is only added if it's 
     == source_of("vehicle v [ m b [ m a [] ] ]")
 }
 
+test "a header keeps its spacing, and a blank line that's there isn't doubled" {
+  before = "vehicle v \{\n m  a\{\n }\n m b \{\n  m c \{\n  }\n\n }\n}\n"
+  expect moved(before, "a", "b", "z")
+    == "vehicle v \{\n m b \{\n  m c \{\n  }\n\n  m  z\{\n  }\n }\n}\n"
+}
+
 test "a part that's moved into an instance and back leaves the text as it was" {
   source = source_of("""
     assembly pod [ bracket plate [ position 1 2 3 in; rotation rpy 11 22 33 deg ] ]
@@ -86,6 +92,14 @@ test "moves that can't be made" {
 test "a move is refused if its result couldn't be read" {
   source = source_of("vehicle v [ m a [ position 9e5 0 0 m ]; m b [ position -9e5 0 0 m ] ]")
   expect moved(source, "a", "b") fails Unreadable { reason: "1800000 is too large" }
+}
+
+test "a move is refused if it would nest parts too deep" {
+  chain = "m a [ ".repeat(999) + "]".repeat(999)
+  source = source_of("vehicle v [ {chain}; m b [] ]")
+  expect moved(source, "v/a", "b") fails Unreadable {
+    reason: "parts are nested more than 1000 deep",
+  }
 }
 
 test "a move is refused if floats are too coarse for the tolerance" {

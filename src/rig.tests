@@ -31,6 +31,15 @@ test "a part is found by a unique end of its path" {
   expect rig.find(each("", "oof", "van/laser", "roof/")) fails :unknown(_)
 }
 
+test "a number's slack is a tenth of the tolerance, and an angle's is less only for its own arm" {
+  rig = rig_of(
+    "vehicle van [ m near [ position 0 5 0 m; m tip [ position 100 0 0 m ] ]; m far [ position 0 0 900 m ] ]"
+  )
+  (part, angle) = each(("near", 1e-6), ("tip", 1e-3), ("far", 1e-3))
+  slack = rig.slack(rig.find(part), Tolerance { distance: 0.001, angle: 0.01 })
+  expect (slack.distance - 1e-4).abs() < 1e-18 and (slack.angle - angle).abs() < 1e-18
+}
+
 test "mistakes in a vehicle" {
   (body, line_number, message) = each(
     ("mount a []; scanner a []", 4, "there's already a part named a here"),
@@ -38,6 +47,9 @@ test "mistakes in a vehicle" {
     ("mount a [ position 0 0 0 m; position 0 0 0 m ]", 4, "the position is given twice"),
     ("assembly a []", 2, `"assembly" can't open a block here`),
     ("mount a/b []", 2, `"a/b" isn't a name: use ASCII letters, digits, _, . and inner dashes`),
+    ("mount -a []", 2, `"-a" isn't a name: use ASCII letters, digits, _, . and inner dashes`),
+    ("mount a b []", 2, `expected "KIND NAME {" or "KIND NAME uses ASSEMBLY {"`),
+    ("omit a b", 2, `expected "omit NAME"`),
     ("mount a", 2, `expected position, rotation, omit or a block, but found "mount"`),
   )
 
@@ -112,6 +124,15 @@ test "assemblies count toward the limit on nesting, in whichever order they're d
   var links = List.filled_by(1000, n => "assembly a{n} [ mount m uses a{n + 1} [] ]")
   if each(false, true) { links.reverse() }
   expect rig_of("{links.join(" ")} assembly a1000 [] vehicle van []") fails Mistake {
+    message: "parts are nested more than 1000 deep",
+    ..,
+  }
+}
+
+test "the limit on nesting counts the vehicle, and is the same through an assembly" {
+  kit = "assembly kit [ {"m a [ ".repeat(998)}{"]".repeat(998)} ]"
+  expect rig_of("{kit} vehicle van [ m b uses kit [] ]").parts.size == 1000
+  expect rig_of("{kit} vehicle van [ m c [ m b uses kit [] ] ]") fails Mistake {
     message: "parts are nested more than 1000 deep",
     ..,
   }

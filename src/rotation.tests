@@ -50,6 +50,11 @@ test "a doubtful rotation is refused" {
   no_rotation = "the matrix isn't a rotation: it scales, shears or mirrors"
   (text, message) = each(
     ("0 0 90 deg", `expected rpy, euler, quaternion, axis-angle or matrix, but found "0"`),
+    ("euler", "expected an order of axes such as zyx or zxz, but found the end of the line"),
+    (
+      "axis-angle 0 0 1 90",
+      "a unit is missing: write one after each number, or one after them all",
+    ),
     ("rpy 0 0 90", "a unit is missing: write one after each number, or one after them all"),
     ("rpy 0 0 90 mm", `"mm" isn't a unit of angle (deg, rad, mrad)`),
     ("euler xxy 0 0 0 deg", `expected an order of axes such as zyx or zxz, but found "xxy"`),
@@ -76,6 +81,7 @@ test turned {
   "rpy 0.0 10.00 20 deg", "0 10 35"            => "rpy 0.0 10.00 35 deg"
   "rpy -180 0 270 deg", "180 0 -89"            => "rpy -180 0 271 deg"
   "rpy 0 0 0 deg", "0 0 -180"                  => "rpy 0 0 180 deg"
+  "rpy 0 0 180 deg", "0 0 -90"                 => "rpy 0 0 -90 deg"
   "rpy 0 120 0 deg", "0 120 30"                => "rpy 0 120 30 deg"
   "rpy 25.0 90 10 deg", "25 90 40"             => "rpy 25.0 90 40 deg"
   "rpy 25.0 -90 10 deg", "25 -90 40"           => "rpy 25.0 -90 40 deg"
