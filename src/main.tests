@@ -107,3 +107,28 @@ test "move prints the whole file, or nothing" with scenarios {
     expect run_command("move van.rig chin --under roof --as a/b").exit_code == 2
   })
 }
+
+test "each option of an edit reaches it" with scenarios {
+  with_tool(() => {
+    expect run_command("move van.rig chin --under bumper --as nose")
+      == CommandResult { stdout: van.replace("scanner chin", "scanner nose") }
+    expect run_command(`calibrate van.rig chin --relative-to van --position "3.7 0 0.425 m"`)
+      == CommandResult { stdout: van.replace("80 0.0 -25 mm", "100 0.0 -25 mm") }
+  })
+}
+
+test "an edit that's doubtful or out of range prints only a message" with scenarios {
+  far = van.replace("3.60 0", "9e5 0").replace("1.20 m", "-9e5 m")
+  with_tool(() => {
+    repeated = run_command("move van.rig chin --under roof --under van")
+    expect repeated.exit_code == 2 and repeated.stdout == ""
+    expect run_command("move van.rig chin --under plate")
+      == error(1, `"plate" names 2 parts: van/roof/left/plate, van/roof/right/plate`)
+    expect run_command(`calibrate van.rig chin --rotation "rpy 0 0 90"`) == error(
+      2,
+      "--rotation: a unit is missing: write one after each number, or one after them all",
+    )
+    expect run_command("move - bumper --under roof", input: far)
+      == error(1, "the result wouldn't be valid: 1800000 is too large")
+  })
+}

@@ -1,5 +1,5 @@
 #!/bin/sh
-# Runs each command on a very wide rig, and on the deepest one that's allowed.
+# Runs each command on a very wide rig, and on the deepest one that's allowed, and then goes deeper.
 set -eu
 
 awk 'BEGIN {
@@ -33,3 +33,20 @@ grep -qx 'position 0 0 999 m' moved.rig
 grep -qx 'rotation rpy 0 0 -81 deg' moved.rig
 "$PROGRAM" calibrate deep.rig p999 --relative-to van --position '0 0 1000 m' > calibrated.rig
 grep -qx 'position 0 0 2 m' calibrated.rig
+
+# Far past the limit on nesting, a file is refused before it can overflow the stack.
+expect_too_deep() {
+  code=0
+  "$PROGRAM" list "$1" 2> err || code=$?
+  test "$code" -eq 2
+  grep -q 'nested more than 1000 deep' err
+}
+
+awk 'BEGIN { print "vehicle van {"; for (i = 0; i < 200000; i++) print "link p {" }' > blocks.rig
+expect_too_deep blocks.rig
+
+awk 'BEGIN {
+  for (i = 0; i < 100000; i++) print "assembly a" i " {\n link p uses a" i + 1 " {\n }\n}"
+  print "assembly a100000 {\n}\nvehicle van {\n}"
+}' > assemblies.rig
+expect_too_deep assemblies.rig

@@ -45,6 +45,11 @@ expect_text err 'its own descendant'
 test ! -s out
 cmp van.rig original
 
+if [ -w /dev/full ]; then
+  expect_exit 3 sh -c '"$PROGRAM" move van.rig laser --under van > /dev/full'
+  expect_text err 'the output is incomplete'
+fi
+
 expect_exit 2 "$PROGRAM" list missing
 expect_text err 'no such file or folder'
 
