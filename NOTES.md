@@ -11,7 +11,7 @@
 2. A part is never placed under itself or its own descendant.
 3. Calibrating or moving a part never changes the text of an assembly's definition.
 4. After a calibration the part is where it was measured, and only what's mounted on it has moved with it.
-5. No comment is lost, and a number that didn't have to change is spelled as it was.
+5. No comment is lost or parted from its line or part, and a number that didn't have to change is spelled as it was.
 6. A position means the same whichever units and rotation notation it's written in. A missing unit or an ambiguous name is refused, and never guessed.
 
 ## Other rules
@@ -21,7 +21,7 @@
 - Calibrating a part of an instance writes an override even if the measurement equals the assembly's value.
 - A part can't be calibrated relative to itself or its descendant. The vehicle can't be moved or calibrated, and neither it nor an assembly has a position or a rotation.
 - Comment lines directly above a part move with it. Those above a blank line stay, and so do those in an assembly.
-- A moved part goes last in its new parent, indented to fit. An override that's left empty is removed, unless it has a comment in it, on it or directly above it.
+- A moved part goes last in its new parent, indented to fit. An override that's left empty or blank is removed, unless it has a comment in it, on it or directly above it.
 - Moving a part to the parent that it has, under the same name, prints the file unchanged. A move is refused if the new parent has another part of that name.
 - A quaternion's length, or each number of a matrix, may be off by 0.01, and it then means the nearest rotation. If an edit turns the part, all such rounded numbers are brought up to the tolerance.
 - Names and kinds have ASCII letters, digits, `_`, `.` and `-`, and don't start with `-`. A file is UTF-8, and its byte-order mark and CR LF line breaks are kept.
