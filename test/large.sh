@@ -50,3 +50,15 @@ awk 'BEGIN {
   print "assembly a100000 {\n}\nvehicle van {\n}"
 }' > assemblies.rig
 expect_too_deep assemblies.rig
+
+# Here neither the blocks nor the assemblies are too deep by themselves.
+awk 'BEGIN {
+  for (i = 0; i < 400; i++) {
+    print "assembly a" i " {"
+    for (j = 0; j < 400; j++) print "link p {"
+    print "link p uses a" i + 1 " {"
+    for (j = 0; j < 402; j++) print "}"
+  }
+  print "assembly a400 {\n}\nvehicle van {\n}"
+}' > both.rig
+expect_too_deep both.rig
