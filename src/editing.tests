@@ -88,3 +88,33 @@ test "cutting a part of an instance omits it there" {
   expect moved(source_of("vehicle v [ m a uses p []; m b [] ]"), "a/x", "b")
     == source_of("vehicle v [ m a uses p [ omit x ]; m b [ override x [] ] ]")
 }
+
+const wrapped = """
+  vehicle v \{
+    m a \{  # steel,
+           # painted
+      position 1  # taped,
+                  # not surveyed
+      # on loan
+      m s \{
+      }  # the last
+         # scanner
+    }
+    m b \{  # welded,
+           # not bolted
+    }
+  }
+  """
+
+test "a new line doesn't split a comment that's wrapped onto the next line" {
+  expect with_statement(wrapped, "a", "rotation 2")
+    == wrapped.replace("# not surveyed\n", "# not surveyed\n    rotation 2\n")
+  expect with_statement(wrapped, "b", "position 2")
+    == wrapped.replace("# not bolted\n", "# not bolted\n    position 2\n")
+}
+
+test "a block takes all of its own wrapped comment, and none of another line's" {
+  scanner = "    # on loan\n    m s \{\n    }  # the last\n       # scanner\n"
+  expect moved(wrapped, "a/s", "b")
+    == wrapped.replace(scanner, "").replace("# not bolted\n", "# not bolted\n\n{scanner}")
+}
