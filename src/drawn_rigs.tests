@@ -23,6 +23,9 @@ pub fn DrawnRig.source(self) -> Text { "{@above}{@vehicle}{@below}" }
 // There are few names, so that they often clash, and one starts with another.
 pub const names: List<Text> = ["a", "ab", "b", "c.1", "uses"]
 
+// This starts each later line of a comment that's wrapped, so a test can tell it by its words.
+pub const wrap_mark = "# and"
+
 pub const usual_tolerance = Tolerance { distance: 1e-5, angle: 1e-3 * pi / 180.0 }
 
 data Node {
@@ -74,6 +77,9 @@ fn Writer.line(edit self, depth: Int, code: Str) {
 
   tail = if @rng.chance(0.2) { "  {@comment()}" } else { pick(edit @rng, ["", "", "", " "]) }
   @text.add("{indent}{code}{tail}{@line_break}")
+  while tail.has('#') and @rng.chance(0.3) {
+    @text.add("{indent}{" ".repeat(code.size)}  {wrap_mark} {@comment()}{@line_break}")
+  }
 }
 
 fn Writer.statements(edit self, edit node: Node, depth: Int, chance: F64) {

@@ -1,6 +1,7 @@
 // Checks on drawn edits that each comment stays with its line or part, and that the lines which an
 // edit has no business with are as they were. It reads the text without the program's parser.
 import ./drawn_edits { Edit, each_edit, is_on, parent_of, renamed }
+import ./drawn_rigs { wrap_mark }
 import ./header { PartPath }
 
 // A line that isn't blank.
@@ -9,7 +10,7 @@ data Row {
   subject: Text,    // Such as "open", "position", "omit a", "above open" or "comment".
   indent: Text,
   code: Text,
-  tail: Text,                 // The spaces and the comment after the code.
+  tail: Text,                 // The spaces and the comment after the code, with all its lines.
   is_override: Bool = false,  // It opens or closes an override.
   number: Int = 0,
   blanks_above: Int = 0,
@@ -25,6 +26,13 @@ fn rows_of(text: Str) -> List<Row> {
     }
 
     rest = line.trim_start()
+    if rest.starts_with(wrap_mark) {
+      edit above = rows[rows.size - 1]
+      above.tail.add("\n".repeat(blanks + 1) + line.trim_prefix(above.indent))
+      blanks = 0
+      continue
+    }
+
     code = rest.cut('#').0.trim_end()
     var row = Row {
       owner: open.last()?.owner else [],
