@@ -20,7 +20,8 @@
 - A measurement from the parent, in the line's own units and notation, is copied digit for digit. Any other is converted, and is never rounded more coarsely than the default tolerance allows.
 - Calibrating a part of an instance writes an override even if the measurement equals the assembly's value.
 - A part can't be calibrated relative to itself or its descendant. The vehicle can't be moved or calibrated, and neither it nor an assembly has a position or a rotation.
-- Comment lines directly above a part move with it. Those above a blank line stay, and so do those in an assembly.
+- Comment lines directly above a part move with it, unless they finish another line's comment. Those above a blank line stay, and so do those in an assembly.
+- A comment at the end of a line goes on through the comment lines directly below it that are indented further than the next statement or part. They all stay with that line.
 - A moved part goes last in its new parent, indented to fit. An override that's left empty or blank is removed, unless it has a comment in it, on it or directly above it.
 - Moving a part to the parent that it has, under the same name, prints the file unchanged. A move is refused if the new parent has another part of that name.
 - A quaternion's length, or each number of a matrix, may be off by 0.01, and it then means the nearest rotation. If an edit turns the part, all such rounded numbers are brought up to the tolerance.

@@ -5,11 +5,11 @@ import ./outline { Block, Item }
 // How to write new lines.
 pub type Layout { indent_step: Text, line_break: Text }
 
-// A part's block, with the comments that are directly above it.
-pub data Clipping { comments: List<Item>, block: Block }
+// A part's block, with the comments that are directly above it and the rest of the one on its }.
+pub data Clipping { above: List<Item>, block: Block, below: List<Item> }
 
-fn first_indent(block: Block) -> Str? {
-  for item in block.items {
+fn first_indent(items: [Item]) -> Str? {
+  for item in items {
     match item {
       :line(line) => if not line.words.is_empty() { return line.indent }
       :block(inner) => return inner.open.indent
@@ -21,13 +21,13 @@ fn first_indent(block: Block) -> Str? {
 
 pub fn Layout.of(vehicle: Block) -> Layout {
   Layout {
-    indent_step: first_indent(vehicle)?.trim_prefix(vehicle.open.indent) else "  ",
+    indent_step: first_indent(vehicle.items)?.trim_prefix(vehicle.open.indent) else "  ",
     line_break: if vehicle.open.tail.ends_with("\r\n") { "\r\n" } else { "\n" },
   }
 }
 
 fn Layout.inner_indent(self, block: Block) -> Text {
-  if first_indent(block) is some(indent) { indent } else { block.open.indent + @indent_step }
+  if first_indent(block.items) is some(indent) { indent } else { block.open.indent + @indent_step }
 }
 
 fn Layout.line_for(self, block: Block, code: Str) -> Line {
@@ -40,6 +40,31 @@ fn is_blank_at(block: Block, at: Int) -> Bool {
 
 fn is_comment_at(block: Block, at: Int) -> Bool {
   block.items.get(at) is some(:line(line)) and line.is_comment()
+}
+
+// Returns the line that's directly above the block's item at `at`.
+fn line_above(block: Block, at: Size) -> read Line {
+  if at == 0 { return block.open }
+  match block.items[at - 1] {
+    :line(line) => line
+    :block(inner) => inner.close
+  }
+}
+
+// A comment at the end of a line may be wrapped onto the lines below, which are then indented
+// further than the code that comes next. Returns the first position from `at` that isn't one of
+// them.
+fn Layout.skip_wrapped_comment(self, block: Block, at: Size) -> Size {
+  if line_above(block, at).comment() is none { return at }
+  code_indent: Text = first_indent(block.items[at..]) else @inner_indent(block)
+  var end = at
+  while block.items.get(end) is some(:line(line))
+      and line.is_comment()
+      and line.indent.size > code_indent.size {
+    end += 1
+  }
+
+  end
 }
 
 fn find_statement(block: Block, keyword: Str) -> Size? {
@@ -146,7 +171,7 @@ pub fn Layout.set_statement(self, edit block: Block, statement: Line) {
 
   line = Line { ..@line_for(block, ""), words: statement.words }
   after_position = find_statement(block, "position").map(at => at + 1)
-  block.items.insert(after_position else 0, :line(line))
+  block.items.insert(@skip_wrapped_comment(block, after_position else 0), :line(line))
 }
 
 // Takes a child out of the block. One that comes from an assembly leaves an `omit` line in its
@@ -155,18 +180,20 @@ fn Layout.cut_child(self, edit block: Block, name: Str) -> Clipping {
   at = @find_or_override(edit block, name)
   var start = at
   while is_comment_at(block, start - 1) { start -= 1 }
+  start = @skip_wrapped_comment(block, start)
+  end = @skip_wrapped_comment(block, at + 1)
 
   omission = @line_for(block, "omit {name}")
+  (above, below) = (copy block.items[start..at], copy block.items[at + 1..end])
   :block(inner) = block.items.remove(at) else panic("a child is a block")
-  comments = copy block.items[start..at]
-  block.items.remove_range(start, at)
+  block.items.remove_range(start, end - 1)
   if is_override(inner) {
     block.items.insert(start, :line(omission))
   } else {
     close_gap(edit block, start)
   }
 
-  Clipping { comments, block: inner }
+  Clipping { above, block: inner, below }
 }
 
 // Takes out the part that `names` leads to.
@@ -208,7 +235,7 @@ fn reindent(edit items: [Item], from: Str, to: Str) {
 // Adds the clipping at the end of the part that `names` leads to.
 pub fn Layout.paste(self, edit vehicle: Block, names: [Text], clipping: Clipping) {
   @change_at(edit vehicle, names, (edit parent) => {
-    var items = clipping.comments + [Item.block(clipping.block)]
+    var items = clipping.above + [Item.block(clipping.block)] + clipping.below
     reindent(edit items, clipping.block.open.indent, @inner_indent(parent))
     @start_paragraph(edit parent)
     parent.items.append(items)

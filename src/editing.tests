@@ -118,3 +118,9 @@ test "a block takes all of its own wrapped comment, and none of another line's" 
   expect moved(wrapped, "a/s", "b")
     == wrapped.replace(scanner, "").replace("# not bolted\n", "# not bolted\n\n{scanner}")
 }
+
+test "a comment that lines up with a part is that part's, however unevenly they're indented" {
+  before = "vehicle v \{\n m a \{\n } # end\n   # about b\n   m b \{\n   }\n m c \{\n }\n}"
+  expect moved(before, "b", "c")
+    == "vehicle v \{\n m a \{\n } # end\n m c \{\n  # about b\n  m b \{\n  }\n }\n}"
+}
