@@ -65,6 +65,13 @@ test "a measurement from another part is made relative to the parent" {
   expect calibrated(van, "eye", "rotation rpy 0 0 90 deg", "laser") == van
 }
 
+test "a rotation that has to be added for a part that faces backward has a yaw of 180" {
+  source = source_of("vehicle v [ m a [ rotation rpy 2 10 180 deg ]; m s [] ]")
+  expect calibrated(source, "s", "rotation rpy 0 0 0 deg", "a") == source_of(
+    "vehicle v [ m a [ rotation rpy 2 10 180 deg ]; m s [ rotation rpy 2 10 180 deg ] ]"
+  )
+}
+
 test "an instance has one override, however often it's calibrated" {
   first = calibrated(van, "laser", "position 0 0 2 in")
   expect first == van.replace(

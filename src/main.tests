@@ -49,6 +49,15 @@ test "locate measures from the vehicle or from another part" with scenarios {
   })
 }
 
+test "locate gives the angles of a part that faces backward or hangs upside down" with scenarios {
+  angles = each("0.3 -0.35 180", "180 20 30", "180 0 180")
+  with_tool(() => {
+    input = van.replace("0.0 0.0 180.0", angles)
+    report = run_command("locate - left/plate/laser --relative-to left/plate", input: input).stdout
+    expect report.lines()[2] == "rotation rpy {angles} deg"
+  })
+}
+
 test "bad input and unknown parts are reported" with scenarios {
   with_tool(() => {
     write_file("latin.rig", concat(["\n# 90", [u8(0xb0)]]))

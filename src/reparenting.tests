@@ -24,6 +24,12 @@ test "only the numbers that have to change do, and a line is only added if it's 
     == source_of("vehicle v [ m b [ m a [] ] ]")
 }
 
+test "a rotation that has to be added for a part that faces backward has a yaw of 180" {
+  a = "rotation rpy 2 10 180 deg"
+  text = moved(source_of("vehicle v [ m a [ {a}; m s [] ] ]"), "s", "v")
+  expect text.ends_with("  m s \{\n    {a}\n  }\n}\n")
+}
+
 test "a header keeps its spacing, and a blank line that's there isn't doubled" {
   before = "vehicle v \{\n m  a\{\n }\n m b \{\n  m c \{\n  }\n\n }\n}\n"
   expect moved(before, "a", "b", "z")
