@@ -16,6 +16,7 @@
 
 ## Other rules
 - A rewritten line keeps its units and its notation. A line that a move has to add is in `m`, or in `rpy` and `deg`. One that a calibration adds is written as the measurement was.
+- A report, and a line that an edit works out and adds, have a pitch from -90 to 90 deg. In an order such as `zxz`, the middle angle is from 0 to 180. A calibration may write it a whole turn away, to suit a measurement that runs from 0 to 360.
 - A number counts as unchanged if it's within a tenth of the tolerance. For an angle that's less if the part carries a long arm. A changed number gets as few decimals as will do.
 - A measurement from the parent, in the line's own units and notation, is copied digit for digit. Any other is converted, and is never rounded more coarsely than the default tolerance allows.
 - Calibrating a part of an instance writes an override even if the measurement equals the assembly's value.

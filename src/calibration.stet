@@ -82,7 +82,8 @@ fn statements(rig: Rig, path: [Text], measurement: Measurement) -> List<Line> {
   }
 
   if measurement.rotation is some(measured) {
-    all.push(rotation_line(part.rotation else measured, measured, frame, slack.angle))
+    current = part.rotation else measured.as_pattern()
+    all.push(rotation_line(current, measured, frame, slack.angle))
   }
 
   all

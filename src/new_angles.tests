@@ -1,6 +1,6 @@
 // Two sets of three angles stand for each rotation. Where there are no earlier numbers to keep, the
 // program has to write the usual set, or a yaw wouldn't say which way a part faces.
-import math { pi }
+import math { pi, tau }
 import random
 import ./calibration { Measurement, calibrate }
 import ./drawn_poses { draw_three_angles }
@@ -13,13 +13,14 @@ import ./rig { Rig }
 import ./rotation { Form, Rotation }
 
 // The middle angle is from -90 to 90 degrees, or from 0 to 180 if the order repeats an axis.
-fn has_usual_angles(line: Line) -> Bool {
+fn has_usual_angles(line: Line, ignoring_whole_turns: Bool = false) -> Bool {
   var reader = Reader.after_keyword(line)
   is_rpy = reader.choice("a notation", word => word == "rpy")
   repeats = not is_rpy and reader.choice("an order", axes => axes[0] == axes[2])
   middle = reader.measures(3, :angle)[1].value
-  center = if repeats { pi / 2.0 } else { 0.0 }
-  (middle - center).abs() <= pi / 2.0 + 2e-6  // It may be rounded, by a tenth of the tolerance.
+  var offset = if repeats { middle - pi / 2.0 } else { middle }
+  if ignoring_whole_turns { offset -= (offset / tau).round() * tau }
+  offset.abs() <= pi / 2.0 + 2e-6  // It may be rounded, by a tenth of the tolerance.
 }
 
 fn rotation_of(text: Str, part: Str) -> Line? {
@@ -41,10 +42,11 @@ test "a report and a new line have the usual angles" (seed: u64) {
       expect has_usual_angles(added)
     }
 
-    // A measurement that needs no converting is copied, whichever set it uses.
+    // A measurement that needs no converting is copied, whichever set it uses. Any other keeps its
+    // range, such as 0 to 360 degrees.
     measured = Line(draw_three_angles(edit rng).text)
     measurement = Measurement { rotation: Rotation.read(measured), reference: rig.find("a") }
     written = rotation_of(calibrate(rig, ["v", "t"], measurement), "t") else panic("it's added")
-    expect written.words == measured.words or has_usual_angles(written)
+    expect written.words == measured.words or has_usual_angles(written, ignoring_whole_turns: true)
   }
 }

@@ -12,6 +12,10 @@ pub type Notation =
   | axis_angle  // An axis of any length, and then an angle.
   | matrix      // Row by row. Its columns are the part's axes.
 
+// Two sets of three angles give each rotation. In the usual one, the middle angle is from -90 to 90
+// degrees, or from 0 to 180 if the order repeats an axis.
+pub type AngleSet = usual | either
+
 // How far a quaternion or a matrix may be from a true rotation. This lets its numbers be rounded to
 // two places.
 pub const rounding_allowance = 0.01
@@ -80,12 +84,18 @@ fn wrap_angle(angle: F64, previous: F64, slack: F64) -> F64 {
 }
 
 // Several sets of Euler angles give the same rotation. This picks one that changes the fewest.
-fn to_euler(turn: Turn, order: EulerOrder, previous: [F64], slack: F64) -> List<F64> {
+fn to_euler(
+  turn: Turn,
+  order: EulerOrder,
+  previous: [F64],
+  slack: F64,
+  allowed: AngleSet,
+) -> List<F64> {
   (first, second, third) = turn.to_euler(order)
-  solutions: List<[F64; 3]> = [
-    [first, second, third],
-    [first + pi, if order.repeats { -second } else { pi - second }, third + pi],
-  ]
+  var solutions: List<[F64; 3]> = [[first, second, third]]
+  if allowed == :either {
+    solutions.push([first + pi, if order.repeats { -second } else { pi - second }, third + pi])
+  }
 
   // In gimbal lock only the sum or the difference of the outer angles counts, so either can stay.
   // The third is tried first, since in rpy that keeps the roll and changes the yaw. Just beside the
@@ -107,7 +117,7 @@ fn to_euler(turn: Turn, order: EulerOrder, previous: [F64], slack: F64) -> List<
   wrapped =
     candidates.map(angles => List.filled_by(3, at => wrap_angle(angles[at], previous[at], slack)))
   wrapped.min_by(angles => [0, 1, 2].count(at => angles[at] != previous[at]))
-    else panic("there are always two candidates")
+    else panic("there's always a candidate")
 }
 
 // A quaternion and its negative are the same rotation. This picks the one nearer to the previous.
@@ -142,10 +152,16 @@ fn to_matrix(turn: Turn) -> List<F64> {
 
 // Returns the numbers for a rotation. Where there's a choice, it stays close to `previous`, which
 // are the numbers that these will replace. Angles within `slack` of each other count as the same.
-pub fn Notation.encode(self, turn: Turn, previous: [F64], slack: F64) -> List<F64> {
+pub fn Notation.encode(
+  self,
+  turn: Turn,
+  previous: [F64],
+  slack: F64,
+  allowed: AngleSet,
+) -> List<F64> {
   match self {
-    :rpy => to_euler(turn, :zyx, previous.reversed(), slack).reversed()
-    :euler(order) => to_euler(turn, order, previous, slack)
+    :rpy => to_euler(turn, :zyx, previous.reversed(), slack, allowed).reversed()
+    :euler(order) => to_euler(turn, order, previous, slack, allowed)
     :quaternion(order) => to_quaternion(turn, order, previous)
     :axis_angle => to_axis_angle(turn, previous, slack)
     :matrix => to_matrix(turn)

@@ -2,7 +2,7 @@
 import extra/space { EulerOrder }
 import ./geometry { Turn, angle_between }
 import ./lines { Line }
-import ./notation { Notation, QuaternionOrder, rounding_allowance }
+import ./notation { AngleSet, Notation, QuaternionOrder, rounding_allowance }
 import ./numbers { Number, Reader, Unit, rewrite, transcribe }
 
 pub type Rotation {
@@ -10,6 +10,7 @@ pub type Rotation {
   pub readonly turn: Turn,
   notation: Notation,
   numbers: List<Number>,
+  angle_set: AngleSet = :either,  // Which angles it may be rewritten with.
 }
 
 pub table Form | word: Str {
@@ -56,7 +57,12 @@ pub fn Rotation.read(line: Line) -> Rotation {
   Rotation { line, turn, notation, numbers }
 }
 
-// Returns no rotation at all, written in that form. A form that has angles gives them in `unit`.
+// Returns it as a pattern for a new line, which takes its notation and its units. Its numbers
+// aren't the part's, so keeping one of them is no reason to write unusual angles.
+pub fn Rotation.as_pattern(self) -> Rotation { Rotation { ..self, angle_set: :usual } }
+
+// Returns a pattern in that form, of no rotation at all. A form that has angles gives them in
+// `unit`.
 pub fn Rotation.zero(form: Form, unit: Unit) -> Rotation {
   require unit.dimension == :angle
 
@@ -68,7 +74,8 @@ pub fn Rotation.zero(form: Form, unit: Unit) -> Rotation {
     :matrix => "1 0 0  0 1 0  0 0 1"
   }
 
-  Rotation.read(Line("rotation {form.word} {rest}")) catch _ { panic("those are valid rotations") }
+  line = Line("rotation {form.word} {rest}")
+  Rotation.read(line).as_pattern() catch _ { panic("those are valid rotations") }
 }
 
 // Returns the line with as few changes as it takes to say `turn`, in the same notation. Each number
@@ -78,7 +85,7 @@ pub fn Rotation.rewritten(self, turn: Turn, slack: F64) -> Line {
 
   // However much slack there is, a quaternion or a matrix has to read back as a rotation.
   usable = min(slack, rounding_allowance / 10.0)
-  values = @notation.encode(turn, @numbers.map(number => number.value), usable)
+  values = @notation.encode(turn, @numbers.map(number => number.value), usable, @angle_set)
   rewrite(@line, @numbers, values, usable)
 }
 
