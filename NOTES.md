@@ -17,7 +17,7 @@
 ## Other rules
 - A rewritten line keeps its units and its notation. A line that a move has to add is in `m`, or in `rpy` and `deg`. One that a calibration adds is written as the measurement was.
 - A report, and a line that an edit works out and adds, have a pitch from -90 to 90 deg. In an order such as `zxz`, the middle angle is from 0 to 180. A calibration may write it a whole turn away, to suit a measurement that runs from 0 to 360.
-- A number counts as unchanged if it's within a tenth of the tolerance. For an angle that's less if the part carries a long arm. A changed number gets as few decimals as will do.
+- A number counts as unchanged if it's within a tenth of the tolerance. For an angle that's less if the part carries a long arm, and at most 0.001 rad on a line that has to be rewritten anyway. A changed number gets as few decimals as will do.
 - A measurement from the parent, in the line's own units and notation, is copied digit for digit. Any other is converted, and is never rounded more coarsely than the default tolerance allows.
 - Calibrating a part of an instance writes an override even if the measurement equals the assembly's value.
 - A part can't be calibrated relative to itself or its descendant. The vehicle can't be moved or calibrated, and neither it nor an assembly has a position or a rotation.
@@ -25,6 +25,6 @@
 - A comment at the end of a line goes on through the comment lines directly below it that are indented further than the next statement or part. They all stay with that line.
 - A moved part goes last in its new parent, indented to fit. An override that's left empty or blank is removed, unless it has a comment in it, on it or directly above it.
 - Moving a part to the parent that it has, under the same name, prints the file unchanged. A move is refused if the new parent has another part of that name.
-- A quaternion's length, or each number of a matrix, may be off by 0.01, and it then means the nearest rotation. If an edit turns the part, all such rounded numbers are brought up to the tolerance.
+- A quaternion or a matrix means the nearest rotation. Its length may be 0.01 from 1, or each of the matrix's numbers 0.01 from that rotation's. That's enough for numbers that are rounded to two places, but not always for those that are cut off there. If an edit turns the part, all such rounded numbers are brought up to the tolerance.
 - Names and kinds have ASCII letters, digits, `_`, `.` and `-`, and don't start with `-`. A file is UTF-8, and its byte-order mark and CR LF line breaks are kept.
 - So that a float's rounding can't hide an error, a number is at most 1,000,000 m or rad, and a tolerance at least 1e-9 m and 1e-9 rad. Parts nest at most 1,000 deep, counting the vehicle. An edit whose result would break a limit is refused.

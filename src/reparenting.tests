@@ -116,6 +116,15 @@ test "a move is refused if floats are too coarse for the tolerance" {
   expect moved(source, "v/arm", "b") fails Refusal(:out_of_tolerance)
 }
 
+test "under a loose tolerance, a rotation that has to change at all is right to 0.001 rad" {
+  (parent, after) =
+    each(("0.2 0 0", "1.0 2.0 3.0"), ("0.05 0 90", "1.0 2.0 -87"), ("0.2 0 90", "1.0 1.8 -87"))
+
+  parts = "m a [ rotation rpy 1.0 2.0 3.0 deg ]; m b [ rotation rpy {parent} deg ]"
+  text = moved(source_of("tolerance 5 mm 5 deg; vehicle v [ {parts} ]"), "a", "b")
+  expect text.contains("rotation rpy {after} deg")
+}
+
 test "a loose tolerance doesn't round a quaternion or a matrix until it's no rotation" {
   rotation = each("quaternion wxyz 1 0 0 0", "matrix 1 0 0  0 1 0  0 0 1")
   parts = "m a [ rotation {rotation} ]; m b [ rotation rpy 10 20 30 deg ]"

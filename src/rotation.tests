@@ -46,6 +46,14 @@ test "a quaternion or a matrix may be off by 0.01, and no more" {
   expect rotation(form.replace("N", each("0.98999", "1.01001"))) fails Mistake { .. }
 }
 
+test "a matrix may be rounded to two places, but can be too far off if it's cut there" {
+  // Both are rpy -110 35 120 deg.
+  expect rotation("matrix -0.41 0.57 -0.72  0.71 -0.30 -0.64  -0.57 -0.77 -0.28") succeeds
+  expect rotation("matrix -0.40 0.56 -0.71  0.70 -0.29 -0.63  -0.57 -0.76 -0.28") fails Mistake {
+    ..,
+  }
+}
+
 test "a doubtful rotation is refused" {
   no_rotation = "the matrix isn't a rotation: it scales, shears or mirrors"
   (text, message) = each(
