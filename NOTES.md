@@ -5,6 +5,11 @@
 - **Where is the "stated tolerance" stated?** We take it to be in the description, on a `tolerance` line. Without one it's 0.01 mm and 0.001 deg.
 - **Is a calibration a pose or a correction?** We take it to be the part's measured pose, relative to its parent or to another part. So writing it in twice is the same as writing it in once.
 - **May a part be moved out of one instance of an assembly?** We allow it, and change that instance alone, as a calibration does.
+- **Is the tolerance for one move, or for a series?** We take it to be for one. Under `5 mm`, a move may leave a number that's 0.4 mm off as it is, so twenty moves can shift a part by 8 mm. Rounding moves as finely as calibrations would cut that down, but would rewrite more numbers.
+- **On a line that's already there, which matters more: untouched numbers or usual angles?** We keep the most numbers. So `rpy 0 10 0 deg` may become `0 -170 -90`, which is the same rotation as `180 -10 90`.
+- **Does a unit that's joined to the last number cover all three?** We take it to, so `position 1.2 0.55 1850mm` is all in mm. Refusing it would catch two forgotten `m`s, but would refuse `0 0 5mm` too.
+- **Should a CR by itself be refused?** It doesn't end a line here. So in a file with mixed line breaks, a statement that follows a comment and a lone CR is silently read as part of the comment.
+- **Should there be a limit on the number of parts?** There's none. Eighteen assemblies that each use the next twice make half a million parts, which take about 900 MB, and each further one doubles that.
 
 ## Rules that must always hold
 1. Giving a part a new parent doesn't move or turn it on the vehicle by more than the tolerance. Nor does it move, lose or add any other part.
