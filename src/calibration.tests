@@ -72,6 +72,25 @@ test "a rotation that has to be added for a part that faces backward has a yaw o
   )
 }
 
+test "a rotation that's rewritten for a part that faces backward has a yaw of 180" {
+  source = source_of("""
+    vehicle van [ mount tail [ rotation rpy 0 0 90 deg; scanner rear [ rotation rpy 0 0 0 deg ] ] ]
+    """)
+
+  (statement, reference) = each(
+    ("rotation rpy 0.3 -0.35 -90 deg", "van"),
+    ("rotation euler zyx 180 -0.35 0.3 deg", "tail"),
+  )
+
+  expect calibrated(source, "rear", statement, reference)
+    == source.replace("0 0 0 deg", "0.3 -0.35 180 deg")
+}
+
+test "a measurement that's copied keeps its pitch, even outside the usual range" {
+  expect calibrated(van, "roof", "rotation rpy 5 120 30 deg")
+    == van.replace("0 0 90 deg", "5 120 30 deg")
+}
+
 test "an instance has one override, however often it's calibrated" {
   first = calibrated(van, "laser", "position 0 0 2 in")
   expect first == van.replace(

@@ -30,6 +30,22 @@ test "a rotation that has to be added for a part that faces backward has a yaw o
   expect text.ends_with("  m s \{\n    {a}\n  }\n}\n")
 }
 
+test "a middle angle stays in its usual range, unless it changes alone or was already outside" {
+  (mount, before, after) = each(
+    ("rpy 0.3 -0.35 180", "rpy 0 0 0", "rpy 0.3 -0.35 180"),
+    ("rpy 180 0 90", "rpy 0 10 0", "rpy 180 -10 90"),
+    ("euler zxz 180 20 40", "euler zxz 0 0 0", "euler zxz 180 20 40"),
+    ("rpy 0 20 0", "rpy 0.0 80 0.0", "rpy 0.0 100 0.0"),
+    ("rpy 0 0 30", "rpy 0.0 120.0 0.0", "rpy 0.0 120.0 30"),
+  )
+
+  tail = "mount tail [ rotation {mount} deg"
+  rear = "scanner rear [ rotation {before} deg  # square to its mount]"
+  expected = source_of("vehicle van [ {tail} ]; {rear.replace(before, after)} ]")
+  expect moved(source_of("vehicle van [ {tail}; {rear} ] ]"), "rear", "van")
+    == expected.replace("  scanner", "\n  scanner")
+}
+
 test "a header keeps its spacing, and a blank line that's there isn't doubled" {
   before = "vehicle v \{\n m  a\{\n }\n m b \{\n  m c \{\n  }\n\n }\n}\n"
   expect moved(before, "a", "b", "z")
