@@ -6,7 +6,6 @@
 - **Is a calibration a pose or a correction?** We take it to be the part's measured pose, relative to its parent or to another part. So writing it in twice is the same as writing it in once.
 - **May a part be moved out of one instance of an assembly?** We allow it, and change that instance alone, as a calibration does.
 - **Is the tolerance for one move, or for a series?** We take it to be for one. Under `5 mm`, a move may leave a number that's 0.4 mm off as it is, so twenty moves can shift a part by 8 mm. Rounding moves as finely as calibrations would cut that down, but would rewrite more numbers.
-- **On a line that's already there, which matters more: untouched numbers or usual angles?** We keep the most numbers. So `rpy 0 10 0 deg` may become `0 -170 -90`, which is the same rotation as `180 -10 90`.
 - **Does a unit that's joined to the last number cover all three?** We take it to, so `position 1.2 0.55 1850mm` is all in mm. Refusing it would catch two forgotten `m`s, but would refuse `0 0 5mm` too.
 - **Should a CR by itself be refused?** It doesn't end a line here. So in a file with mixed line breaks, a statement that follows a comment and a lone CR is silently read as part of the comment.
 - **Should there be a limit on the number of parts?** There's none. Eighteen assemblies that each use the next twice make half a million parts, which take about 900 MB, and each further one doubles that.
@@ -18,10 +17,13 @@
 4. After a calibration the part is where it was measured, and only what's mounted on it has moved with it.
 5. No comment is lost or parted from its line or part, and a number that didn't have to change is spelled as it was.
 6. A position means the same whichever units and rotation notation it's written in. A missing unit or an ambiguous name is refused, and never guessed.
+7. An edit that works out new angles never takes a line's middle angle out of its usual range, unless that's the only number on the line that changes. A number that changes for this reason had to change, as rule 5 means it.
 
 ## Other rules
 - A rewritten line keeps its units and its notation. A line that a move has to add is in `m`, or in `rpy` and `deg`. One that a calibration adds is written as the measurement was.
-- A report, and a line that an edit works out and adds, have a pitch from -90 to 90 deg. In an order such as `zxz`, the middle angle is from 0 to 180. A calibration may write it a whole turn away, to suit a measurement that runs from 0 to 360.
+- The usual range of a middle angle is -90 to 90 deg, or 0 to 180 in an order such as `zxz`, with the ends included. Whole turns don't count, so `350 deg` is in it. An end that's rounded, by up to 0.01 rad, is in it too: `1.571 rad` is, and `1.6 rad` isn't. So is an angle that was already written, if it's too close to an end to count as a change.
+- A report, and a line that an edit works out and adds, have a middle angle in the usual range. A calibration may write it a whole turn away, to suit a measurement that runs from 0 to 360.
+- If changing a line's middle angle alone gives the rotation, only it changes, so `rpy 0 80 0 deg` can become `0 100 0`. A line whose middle angle was already outside the usual range gets whichever angles keep the most numbers.
 - A number counts as unchanged if it's within a tenth of the tolerance. For an angle that's less if the part carries a long arm, and at most 0.001 rad on a line that has to be rewritten anyway. A changed number gets as few decimals as will do.
 - A measurement from the parent, in the line's own units and notation, is copied digit for digit. Any other is converted, and is never rounded more coarsely than the default tolerance allows.
 - Calibrating a part of an instance writes an override even if the measurement equals the assembly's value.

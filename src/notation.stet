@@ -16,8 +16,17 @@ pub type Notation =
 // degrees, or from 0 to 180 if the order repeats an axis.
 pub type AngleSet = usual | either
 
-// How far a quaternion or a matrix may be from a true rotation. This lets its numbers be rounded to
-// two places.
+// Returns the angle nearest to `middle` that's in the usual range, whole turns aside.
+pub fn Notation.nearest_usual_middle(self, middle: F64) -> F64 {
+  require self is :rpy | :euler(_)
+
+  usual_center = if self is :euler(order) and order.repeats { pi / 2.0 } else { 0.0 }
+  center = usual_center + ((middle - usual_center) / tau).round() * tau
+  middle.clamp(center - pi / 2.0, center + pi / 2.0)
+}
+
+// How far a quaternion or a matrix may be from a true rotation, or an angle from the one that it's
+// rounded from. This lets numbers be rounded to two places.
 pub const rounding_allowance = 0.01
 
 // The factor lets a number be off by just the allowance, however that rounds.

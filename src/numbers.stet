@@ -37,6 +37,11 @@ pub data Number {
   scale: F64,  // The size of the unit that it's written in, or 1.
 }
 
+// Returns whether rounding `exact` to some count of places, in this number's unit, gives it.
+pub fn Number.is_rounded_from(self, exact: F64) -> Bool {
+  any places in 0..=15 { (exact / @scale).round_to(places) * @scale == @value }
+}
+
 const letters = ascii_set_where(c => c is 'a'..='z' | 'A'..='Z')
 
 // Splits a word such as "1.5mm" into its number and its unit, which may be empty.

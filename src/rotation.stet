@@ -78,15 +78,42 @@ pub fn Rotation.zero(form: Form, unit: Unit) -> Rotation {
   Rotation.read(line).as_pattern() catch _ { panic("those are valid rotations") }
 }
 
-// Returns the line with as few changes as it takes to say `turn`, in the same notation. Each number
-// may be off by `slack`, which leaves the rotation off by less than five times that.
+// Returns whether the middle angle is within `slack` of its usual range, or is one of that range's
+// ends rounded, as 1.571 rad is.
+fn Rotation.has_usual_middle(self, slack: F64) -> Bool {
+  middle = @numbers[1]
+  nearest = @notation.nearest_usual_middle(middle.value)
+  excess = (middle.value - nearest).abs()
+  excess <= slack or (excess <= rounding_allowance and middle.is_rounded_from(nearest))
+}
+
+// Returns whether `rewritten` takes the middle angle out of its usual range, and changes another
+// angle too. It reads the line back, so that it judges the rounded numbers that the user would get.
+fn Rotation.is_flipped_in(self, rewritten: Line, slack: F64) -> Bool {
+  if @notation is not :rpy | :euler(_) { return false }
+  after = Rotation.read(rewritten) catch _ { panic("any three angles are a rotation") }
+  changed = [0, 1, 2].filter(at => after.numbers[at].value != @numbers[at].value)
+  changed.has(1)
+    and changed.size > 1
+    and @has_usual_middle(slack)
+    and not after.has_usual_middle(0.0)
+}
+
+fn Rotation.line_for(self, turn: Turn, slack: F64, allowed: AngleSet) -> Line {
+  values = @notation.encode(turn, @numbers.map(number => number.value), slack, allowed)
+  rewrite(@line, @numbers, values, slack)
+}
+
+// Returns the line with as few changes as it takes to say `turn` in the same notation, without
+// flipping its angles. Each number may be off by `slack`, which leaves the rotation off by less
+// than five times that.
 pub fn Rotation.rewritten(self, turn: Turn, slack: F64) -> Line {
   if angle_between(@turn, turn) <= slack { return @line }
 
   // However much slack there is, a quaternion or a matrix has to read back as a rotation.
   usable = min(slack, rounding_allowance / 10.0)
-  values = @notation.encode(turn, @numbers.map(number => number.value), usable, @angle_set)
-  rewrite(@line, @numbers, values, usable)
+  line = @line_for(turn, usable, @angle_set)
+  if @is_flipped_in(line, usable) { @line_for(turn, usable, :usual) } else { line }
 }
 
 // Returns the line with the digits of `other`, or none if that has another notation or other units.

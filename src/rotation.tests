@@ -101,6 +101,46 @@ test turned {
   "matrix 1 0 0.0  0 1 0.0  0 0 1.0", "0 0 90" => "matrix 0 -1 0.0  1 0 0.0  0 0 1.0"
 }
 
+test "the usual range includes its ends, with whole turns and rounding aside" {
+  (before, after) = each(
+    ("0 90 0 deg", "10 -20 180 deg"),
+    ("0 -90 0 deg", "10 -20 180 deg"),
+    ("0 -450 0 deg", "10 -20 180 deg"),
+    ("0 350 0 deg", "10 340 180 deg"),
+    ("0 90.00005 0 deg", "10 -20 180 deg"),
+    ("0deg 1.5708rad 0deg", "10deg -0.349066rad 180deg"),
+    ("0deg 4.71rad 0deg", "10deg 5.9341195rad 180deg"),
+    ("0deg -1571mrad 0deg", "10deg -349.066mrad 180deg"),
+  )
+
+  expect turned("rpy {before}", "10 -20 180") == "rpy {after}"
+  expect turned("euler zxz 0deg {each("0", "3.142", "-3.14")}rad 0deg", "-20 0 10")
+    == "euler zxz -170deg 0.349066rad 180deg"
+}
+
+test "a line that's just outside the usual range keeps the most numbers" {
+  expect turned("rpy 0 90.01 0 deg", "10 -20 180") == "rpy -170 -160 0 deg"
+  expect turned("rpy 0deg {each("1.572", "1.6", "2")}rad 0deg", "10 -20 180")
+    == "rpy -170deg -2.792527rad 0deg"
+}
+
+test "a pitch of 90 degrees is no reason to change another angle, however it's rounded" {
+  (before, degrees, after) = each(
+    ("25.0 10 10 deg", "25 90 40", "25.0 90 40 deg"),
+    ("25.0 10 10 deg", "25 90.00005 40", "25.0 90 40 deg"),
+    ("25 10 10.0 deg", "180 90 10", "180 90 10.0 deg"),
+    ("25.0deg 1rad 10deg", "25 90.00021 40", "25.0deg 1.5708rad 40deg"),
+    ("25.0deg 1.5708rad 10deg", "25 90.00021 40", "25.0deg 1.5708rad 40deg"),
+  )
+
+  expect turned("rpy {before}", degrees) == "rpy {after}"
+}
+
+test "a loose tolerance doesn't let a pitch be written past 90 degrees" {
+  line = rotation("rpy 0 10 0 deg").rewritten(rotation("rpy 0 90.05 30 deg").turn, 0.001)
+  expect line.text() == "rotation rpy 180 89.95 -150 deg"
+}
+
 test "an angle that's still right stays, just beyond gimbal lock too" {
   line = rotation("rpy 0.0 -90.0000000446 270 deg")
     .rewritten(rotation("rpy 0 -90.0000000446 252.3 deg").turn, 1e-9)

@@ -29,6 +29,13 @@ fn Angles.excess(self) -> F64 {
   offset.sin().atan2(offset.cos()).abs() - pi / 2.0
 }
 
+// Returns half a unit in the middle angle's last decimal place, or 0.01 rad if that's less.
+fn Angles.rounding(self) -> F64 {
+  Number { value, scale, .. } = @numbers[1]
+  decimals: Text = (value / scale).to_fixed(12).last_bytes(12).trim_end_chars("0")
+  min(0.5 * F64(0.1).powi(decimals.size) * scale, 0.01)
+}
+
 // Returns the positions of the numbers that differ.
 fn Angles.changes(self, other: Angles) -> List<Int> {
   [0, 1, 2].filter(at => @numbers[at].value != other.numbers[at].value)
@@ -89,10 +96,7 @@ test "no edit takes a middle angle out of its usual range, unless it changes alo
     part = rig.find("s")
     for text in [move_part(rig, part, ["v"], "s"), calibrate(rig, part, measurement)] {
       now = Angles(rotation_of(text, "s") else panic("no line is removed"))
-
-      // In degrees the ends are round numbers, so no rounding can pass them.
-      rounding = if now.numbers[1].scale == pi / 180.0 { 1e-12 } else { tolerance / 10.0 }
-      expect now.excess() <= rounding or was.changes(now) == [1]
+      expect now.excess() <= now.rounding() + 1e-12 or was.changes(now) == [1]
     }
   }
 }
