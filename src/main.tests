@@ -73,6 +73,34 @@ test "bad input and unknown parts are reported" with scenarios {
   })
 }
 
+test "every command refuses a lone CR, ahead of any other mistake in the file" with scenarios {
+  source = "vehicle van \{\n  scanner top \{\n    # surveyed\r    position 1 2 3 m\n  }\n}\n"
+  commands = [
+    "list cr.rig",
+    "locate cr.rig top",
+    "move cr.rig top --under van",
+    `calibrate cr.rig top --position "0 0 0 m"`,
+  ]
+
+  with_tool(() => {
+    for contents in [concat([source]), concat(["} ", source]), concat([[u8(0xb0)], source])] {
+      write_file("cr.rig", contents)
+      for command in commands {
+        expect run_command(command)
+          == error(2, "line 3: there's a lone CR: a line has to end with LF or CR LF")
+      }
+    }
+  })
+}
+
+test "a file may mix LF with CR LF, and join its one unit to the last number" with scenarios {
+  input = "vehicle van \{\r\n  scanner top \{\n    # surveyed\r\n    position 1 2 5mm\n  }\r\n}\n"
+  stdout = "# van/top relative to van\nposition 1 2 5 mm\nrotation rpy 0 0 0 deg\n"
+  with_tool(() => {
+    expect run_command("locate - top --length mm", input: input) == CommandResult { stdout }
+  })
+}
+
 test "a reader that goes away ends the tool with 141" with scenarios {
   with_tool(() => {
     process = start_command("list van.rig")
