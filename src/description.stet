@@ -1,6 +1,6 @@
 // The top level of a file: its tolerance, its assemblies and its one vehicle.
 import ./geometry { Tolerance, default_tolerance }
-import ./lines { Line, Mistake }
+import ./lines { Line, Mistake, has_lone_cr }
 import ./numbers { Reader }
 import ./outline { Block, Cursor }
 
@@ -17,6 +17,7 @@ pub type Description {
   pub readonly assemblies: List<Section>,
   pub readonly vehicle: Section,
 }
+  claim not has_lone_cr(@source.bytes)
   claim @vehicle.is_read_from(@source.bytes)
   claim every assembly in @assemblies {
     assembly.is_read_from(@source.bytes)
@@ -61,6 +62,9 @@ fn unknown_statement(line: Line) -> Mistake {
 
 pub fn Description.read(source: Str) -> Description {
   claim if succeeds { result.source == source }
+  claim if has_lone_cr(source.bytes) {
+    fails Mistake(mistake) and mistake.is_at_first_lone_cr(source.bytes)
+  }
 
   first = if source.starts_with(byte_order_mark) { byte_order_mark.size } else { 0 }
   var cursor = Cursor { source, at: first }

@@ -5,6 +5,7 @@ import random { Rng }
 import ./drawn_poses { draw_position, draw_rotation, pick }
 import ./geometry { Tolerance }
 import ./header { PartPath }
+import ./lines { Mistake }
 import ./matrix { Matrix }
 import ./rig { Rig }
 
@@ -192,5 +193,27 @@ test "a description stands for the parts of its model" (seed: u64) {
     placed = rig.get(part.path)
     expect placed.part.kind == part.kind
     expect Matrix.of_pose(placed.on_vehicle).is_same(part.on_vehicle)
+  }
+}
+
+test "a CR is refused wherever it's put, unless it makes an LF into a CR LF" (seed: u64) {
+  var rng = random.new(seed)
+  source = draw_rig(edit rng).source()
+  poses = Rig.read(source).parts.map((path, placed) => (copy path, placed.on_vehicle))
+  for _ in 0..10 {
+    var rows: List<Text> = source.split('\n').map(row => copy row)
+    at = rng.below(rows.size)
+    row = copy rows[at]
+    start = row.first_bytes(rng.between(0, row.size))
+    rows[at] = "{start}\r{row[start.size..]}"
+
+    text = rows.join("\n")
+    if start == row and not row.has('\r') and at < rows.size - 1 {
+      expect Rig.read(text).parts.map((path, placed) => (copy path, placed.on_vehicle)) == poses
+    } else {
+      message = "there's a lone CR: a line has to end with LF or CR LF"
+      line_number = at + 1
+      expect Rig.read(text) fails Mistake { line_number, message }
+    }
   }
 }

@@ -17,6 +17,23 @@ spec fn bytes_of(words: [Word]) -> [u8] { words.flat_map(word => word.gap.bytes 
 
 pub spec fn Line.bytes(self) -> [u8] { @indent.bytes + bytes_of(@words) + @tail.bytes }
 
+spec fn is_lone_cr(source: [u8], at: Int) -> Bool {
+  source.get(at) == '\r' and source.get(at + 1) != '\n'
+}
+
+pub spec fn has_lone_cr(source: [u8]) -> Bool {
+  any at in 0..source.size { is_lone_cr(source, at) }
+}
+
+// Lines are counted by their LFs.
+pub spec fn Mistake.is_at_first_lone_cr(self, source: [u8]) -> Bool {
+  any at in 0..source.size {
+    is_lone_cr(source, at)
+      and @line_number == source[..at].count(byte => byte == '\n') + 1
+      and every earlier in 0..at { not is_lone_cr(source, earlier) }
+  }
+}
+
 const spaces = ascii_set(" \t")
 const word_ends = ascii_set(" \t\{}")
 
