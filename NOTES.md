@@ -7,7 +7,6 @@
 - **May a part be moved out of one instance of an assembly?** We allow it, and change that instance alone, as a calibration does.
 - **Is the tolerance for one move, or for a series?** We take it to be for one. Under `5 mm`, a move may leave a number that's 0.4 mm off as it is, so twenty moves can shift a part by 8 mm. Rounding moves as finely as calibrations would cut that down, but would rewrite more numbers.
 - **Does a unit that's joined to the last number cover all three?** We take it to, so `position 1.2 0.55 1850mm` is all in mm. Refusing it would catch two forgotten `m`s, but would refuse `0 0 5mm` too.
-- **Should a CR by itself be refused?** It doesn't end a line here. So in a file with mixed line breaks, a statement that follows a comment and a lone CR is silently read as part of the comment.
 - **Should there be a limit on the number of parts?** There's none. Eighteen assemblies that each use the next twice make half a million parts, which take about 900 MB, and each further one doubles that.
 
 ## Rules that must always hold
@@ -18,6 +17,7 @@
 5. No comment is lost or parted from its line or part, and a number that didn't have to change is spelled as it was.
 6. A position means the same whichever units and rotation notation it's written in. A missing unit or an ambiguous name is refused, and never guessed.
 7. An edit that works out new angles never takes a line's middle angle out of its usual range, unless that's the only number on the line that changes. A number that changes for this reason had to change, as rule 5 means it.
+8. A description with a lone CR is always refused.
 
 ## Other rules
 - A rewritten line keeps its units and its notation. A line that a move has to add is in `m`, or in `rpy` and `deg`. One that a calibration adds is written as the measurement was.
@@ -34,4 +34,5 @@
 - Moving a part to the parent that it has, under the same name, prints the file unchanged. A move is refused if the new parent has another part of that name.
 - A quaternion or a matrix means the nearest rotation. Its length may be 0.01 from 1, or each of the matrix's numbers 0.01 from that rotation's. That's enough for numbers that are rounded to two places, but not always for those that are cut off there. If an edit turns the part, all such rounded numbers are brought up to the tolerance.
 - Names and kinds have ASCII letters, digits, `_`, `.` and `-`, and don't start with `-`. A file is UTF-8, and its byte-order mark and CR LF line breaks are kept.
+- A lone CR is reported ahead of any other mistake in the file. The message names the first line that has one, counting by LFs.
 - So that a float's rounding can't hide an error, a number is at most 1,000,000 m or rad, and a tolerance at least 1e-9 m and 1e-9 rad. Parts nest at most 1,000 deep, counting the vehicle. An edit whose result would break a limit is refused.

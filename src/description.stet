@@ -1,6 +1,6 @@
 // The top level of a file: its tolerance, its assemblies and its one vehicle.
 import ./geometry { Tolerance, default_tolerance }
-import ./lines { Line, Mistake, has_lone_cr }
+import ./lines { Line, Mistake, check_line_breaks, has_lone_cr }
 import ./numbers { Reader }
 import ./outline { Block, Cursor }
 
@@ -66,6 +66,7 @@ pub fn Description.read(source: Str) -> Description {
     fails Mistake(mistake) and mistake.is_at_first_lone_cr(source.bytes)
   }
 
+  check_line_breaks(source)
   first = if source.starts_with(byte_order_mark) { byte_order_mark.size } else { 0 }
   var cursor = Cursor { source, at: first }
   var tolerance: Tolerance? = none, assemblies = List<Section>(), vehicle: Section? = none

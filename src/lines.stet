@@ -34,6 +34,22 @@ pub spec fn Mistake.is_at_first_lone_cr(self, source: [u8]) -> Bool {
   }
 }
 
+// An editor may show a CR with no LF as a line break, so what looks like a statement could be part
+// of a comment.
+pub fn check_line_breaks(source: [u8]) {
+  claim fails == has_lone_cr(source)
+  claim if fails Mistake(mistake) { mistake.is_at_first_lone_cr(source) }
+
+  for at, byte in source {
+    if byte == '\r' and source.get(at + 1) != '\n' {
+      fail Mistake {
+        line_number: source[..at].count(earlier => earlier == '\n') + 1,
+        message: "there's a lone CR: a line has to end with LF or CR LF",
+      }
+    }
+  }
+}
+
 const spaces = ascii_set(" \t")
 const word_ends = ascii_set(" \t\{}")
 

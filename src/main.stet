@@ -4,7 +4,7 @@ import io
 import system
 import ./calibration { Measurement, calibrate }
 import ./header { is_name }
-import ./lines { Line, Mistake }
+import ./lines { Line, Mistake, check_line_breaks }
 import ./numbers { Dimension, UnknownUnit }
 import ./position { Position }
 import ./refusal { Refusal, Unreadable }
@@ -61,6 +61,7 @@ const lost_output = 3
 fn read_rig(file: cli.FileOrDash) -> Rig {
   bytes = io.reader_or_stdin(file.path()).read_all()
   source = bytes.utf8() else {
+    check_line_breaks(bytes)  // A lone CR is reported ahead of any other mistake.
     at = bytes.split('\n').list().find_where(line => line.utf8() is none)
       else panic("a line break never splits a character")
     fail Mistake { line_number: at + 1, message: "the text isn't UTF-8" }
