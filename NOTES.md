@@ -1,13 +1,7 @@
 # Notes
 
 ## Open questions about the spec
-- **Which file format?** SPEC.md names none, and gives no sample. The program reads a small one of its own, which README.md describes. Existing files would have to be converted.
-- **Where is the "stated tolerance" stated?** We take it to be in the description, on a `tolerance` line. Without one it's 0.01 mm and 0.001 deg.
-- **Is a calibration a pose or a correction?** We take it to be the part's measured pose, relative to its parent or to another part. So writing it in twice is the same as writing it in once.
-- **May a part be moved out of one instance of an assembly?** We allow it, and change that instance alone, as a calibration does.
-- **Is the tolerance for one move, or for a series?** We take it to be for one. Under `5 mm`, a move may leave a number that's 0.4 mm off as it is, so twenty moves can shift a part by 8 mm. Rounding moves as finely as calibrations would cut that down, but would rewrite more numbers.
-- **Does a unit that's joined to the last number cover all three?** We take it to, so `position 1.2 0.55 1850mm` is all in mm. Refusing it would catch two forgotten `m`s, but would refuse `0 0 5mm` too.
-- **Should there be a limit on the number of parts?** There's none. Eighteen assemblies that each use the next twice make half a million parts, which take about 900 MB, and each further one doubles that.
+None.
 
 ## Rules that must always hold
 1. Giving a part a new parent doesn't move or turn it on the vehicle by more than the tolerance. Nor does it move, lose or add any other part.
@@ -20,6 +14,12 @@
 8. A description with a lone CR is always refused.
 
 ## Other rules
+- The file format is the program's own, which README.md describes. The tolerance is stated on its `tolerance` line, and without one is 0.01 mm and 0.001 deg.
+- A calibration is the part's measured pose, and not a correction. So writing it in twice is the same as writing it in once.
+- A part may be moved out of one instance of an assembly, which changes that instance alone.
+- The tolerance holds for each move, and not for a series.
+- A unit that's joined to the last number covers all three if the others have none, so `0 0 5mm` is all in mm.
+- The number of parts has no limit, and memory grows with it.
 - A rewritten line keeps its units and its notation. A line that a move has to add is in `m`, or in `rpy` and `deg`. One that a calibration adds is written as the measurement was.
 - The usual range of a middle angle is -90 to 90 deg, or 0 to 180 in an order such as `zxz`, with the ends included. Whole turns don't count, so `350 deg` is in it. An end that's rounded, by up to 0.01 rad, is in it too: `1.571 rad` is, and `1.6 rad` isn't. So is an angle that was already written, if it's too close to an end to count as a change.
 - A report, and a line that an edit works out and adds, have a middle angle in the usual range. A calibration may write it a whole turn away, to suit a measurement that runs from 0 to 360.
