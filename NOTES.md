@@ -1,17 +1,21 @@
 # Notes
 
 ## Open questions about the spec
-None.
+- May a `limit` be zero? It's "written as a tolerance is", so for now it has a tolerance's least value, and zero is a mistake. `limit 1e-9 m 1e-9 rad` allows no figure but `0.000`.
+- Should a swing pin a carrier's position in an override when it doesn't change it? For now it doesn't, since no position was measured.
 
 ## Rules that must always hold
 1. Giving a part a new parent doesn't move or turn it on the vehicle by more than the tolerance. Nor does it move, lose or add any other part.
 2. A part is never placed under itself or its own descendant.
 3. Calibrating or moving a part never changes the text of an assembly's definition.
-4. After a calibration the part is where it was measured, and only what's mounted on it has moved with it.
+4. After a calibration the part is where it was measured, and only the part that's rewritten has moved, with what's mounted on it. That's the measured part, unless a run's `adjust` names one that carries it.
 5. No comment is lost or parted from its line or part, and a number that didn't have to change is spelled as it was.
 6. A position means the same whichever units and rotation notation it's written in. A missing unit or an ambiguous name is refused, and never guessed.
 7. An edit that works out new angles never takes a line's middle angle out of its usual range, unless that's the only number on the line that changes. A number that changes for this reason had to change, as rule 5 means it.
-8. A description with a lone CR is always refused.
+8. A description or a run with a lone CR is always refused.
+9. A run is applied whole or not at all: in the printed description, every one of its measurements holds within the tolerance.
+10. Every part that a run doesn't rewrite sits on its parent exactly as before.
+11. Reordering a run's blocks never changes what's printed on standard output, and applying a run to its own result changes nothing.
 
 ## Other rules
 - The file format is the program's own, which README.md describes. The tolerance is stated on its `tolerance` line, and without one is 0.01 mm and 0.001 deg.
@@ -36,3 +40,9 @@ None.
 - Names and kinds have ASCII letters, digits, `_`, `.` and `-`, and don't start with `-`. A file is UTF-8, and its byte-order mark and CR LF line breaks are kept.
 - A lone CR is reported ahead of any other mistake in the file. The message names the first line that has one, counting by LFs.
 - So that a float's rounding can't hide an error, a number is at most 1,000,000 m or rad, and a tolerance at least 1e-9 m and 1e-9 rad. Parts nest at most 1,000 deep, counting the vehicle. An edit whose result would break a limit is refused.
+- A run's measurements are written in the order that `list` gives their rewritten parts, except that each is preceded by those that it waits for. New overrides are added in that order.
+- A carrier's lines keep their units, even if they come from an assembly. A swing writes a position only if it changes it.
+- If applying a run again would change a line, that line is rounded more finely in the first place. That happens when a later measurement lengthens the part's arm, or when a number is just on the edge of counting as unchanged. If floats are too coarse for that to help, the run is refused.
+- The name after `adjust` is looked up among all the parts, and not only the carriers. One that doesn't carry the measured part is a refusal.
+- `apply` reports a mistake in the description first, then one in the run, then the first block that's refused by itself, and then all the rings and pairs together. `--report` lifts only the limit. A message calls the file `-` "standard input".
+- The report compares the description with the one that would be printed. A half rounds up, and the limit itself isn't rounded.
