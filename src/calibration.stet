@@ -1,5 +1,6 @@
 // Writes a part's measured pose into a description.
 import ./checks
+import ./drafting { Draft }
 import ./editing { Layout }
 import ./geometry { Pose, Tolerance, default_tolerance }
 import ./header { PartPath, is_within }
@@ -66,16 +67,20 @@ fn rounding_tolerance(stated: Tolerance) -> Tolerance {
 
 // Returns the lines that say what was measured. Each is written as the part's own is, or else as
 // the measurement was.
-fn statements(rig: Rig, path: [Text], measurement: Measurement) -> List<Line> {
-  part = rig.get(path).part
+fn statements(
+  draft: Draft,
+  path: [Text],
+  measurement: Measurement,
+  slack: Tolerance,
+) -> List<Line> {
+  part = draft.get(path).part
   parent = path[..path.size - 1]
   frame: Pose? = if measurement.reference is some(reference) and reference != parent {
-    rig.relative_pose(reference, parent)
+    draft.relative_pose(reference, parent)
   } else {
     none
   }
 
-  slack = rig.slack(path, rounding_tolerance(rig.description.tolerance))
   var all = List<Line>()
   if measurement.position is some(measured) {
     all.push(position_line(part.position else measured, measured, frame, slack.distance))
@@ -94,8 +99,9 @@ fn statements(rig: Rig, path: [Text], measurement: Measurement) -> List<Line> {
 fn calibrated_vehicle(rig: Rig, part: [Text], measurement: Measurement) -> Block {
   var vehicle = copy rig.description.vehicle.block
   layout = Layout.of(vehicle)
+  slack = rig.get(part).slack(rounding_tolerance(rig.description.tolerance))
   layout.change_at(edit vehicle, part[1..], (edit block) => {
-    for statement in statements(rig, part, measurement) {
+    for statement in statements(Draft.of(rig), part, measurement, slack) {
       layout.set_statement(edit block, statement)
     }
   })

@@ -20,6 +20,15 @@ pub fn Part.local_pose(self) -> Pose {
   Pose { at: @position?.offset() else Vector.zero(), turn: @rotation?.turn else Turn.identity() }
 }
 
+// Replaces the part's position or its rotation, whichever the line gives.
+pub fn Part.read_pose_line(edit self, line: Line) {
+  if line.word(0) == "position" {
+    @position = Position.read(line)
+  } else {
+    @rotation = Rotation.read(line)
+  }
+}
+
 fn not_inherited(line: Line, name: Str) -> lines.Mistake {
   line.mistake("no assembly puts a part named {name} here")
 }
@@ -35,11 +44,7 @@ fn Part.apply_statements(edit self, block: Block) {
         if @kind is "vehicle" | "assembly" { fail line.mistake("only a part can have a {keyword}") }
         if given.has(keyword) { fail line.mistake("the {keyword} is given twice") }
         given.add(keyword)
-        if keyword == "position" {
-          @position = Position.read(line)
-        } else {
-          @rotation = Rotation.read(line)
-        }
+        @read_pose_line(line)
       }
       "omit" => {
         [_, name] = line.word_texts() else fail line.mistake(`expected "omit NAME"`)

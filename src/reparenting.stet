@@ -15,7 +15,7 @@ import ./rules
 fn statements(rig: Rig, path: [Text], parent: [Text]) -> List<Line> {
   part = rig.get(path).part
   pose = rig.relative_pose(path, parent)
-  slack = rig.slack(path, rig.description.tolerance)
+  slack = rig.get(path).slack(rig.description.tolerance)
   var all = List<Line>()
 
   position = part.position else Position.zero(:meter)

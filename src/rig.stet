@@ -1,11 +1,10 @@
 // A vehicle with every part's place on it worked out.
 import ./description { Description }
-import ./geometry { Pose, Tolerance }
-import ./header { PartPath, is_within, read_name, split_path }
-import ./parts { Part, build_vehicle }
+import ./geometry { Pose }
+import ./header { PartPath, read_name, split_path }
+import ./parts { build_vehicle }
+import ./placement { Placed }
 import ./rules
-
-pub data Placed { part: Frozen<Part>, on_vehicle: Pose }
 
 pub type Rig {
   pub readonly description: Description,
@@ -18,8 +17,7 @@ pub type LookupError = unknown(name: Text) | ambiguous(name: Text, matches: List
 fn place(placed: Placed, path: PartPath, edit all: Map<PartPath, Placed>) {
   all[path] = placed
   for name, part in placed.part.children {
-    on_vehicle = placed.on_vehicle.times(part.local_pose())
-    place(Placed { part, on_vehicle }, (copy path) + [name], edit all)
+    place(placed.mounted(part), (copy path) + [name], edit all)
   }
 }
 
@@ -76,21 +74,4 @@ pub fn Rig.relative_pose(self, part: [Text], reference: [Text]) -> Pose {
   claim rules.pose_from(self, reference, part) is some(pose) and identical(result, pose)
 
   @get(reference).on_vehicle.inverse().times(@get(part).on_vehicle)
-}
-
-// Returns how far each number of a part's pose may be rounded, so that the part and all that's on
-// it stay within the tolerance. A long arm magnifies an error in direction, so it needs finer
-// angles.
-pub fn Rig.slack(self, part: [Text], tolerance: Tolerance) -> Tolerance {
-  origin = @get(part).on_vehicle.at
-  var angle = tolerance.angle
-  for path, placed in @parts {
-    arm = (placed.on_vehicle.at - origin).length()
-    if is_within(path, part) and arm * angle > tolerance.distance {
-      angle = tolerance.distance / arm
-    }
-  }
-
-  // All the numbers' errors together come to less than seven times the slack of one.
-  Tolerance { distance: tolerance.distance / 10.0, angle: angle / 10.0 }
 }

@@ -1,4 +1,4 @@
-import ./geometry { Vector }
+import ./geometry { Tolerance, Vector }
 import ./helpers { source_of }
 import ./lines { Mistake }
 
@@ -36,7 +36,7 @@ test "a number's slack is a tenth of the tolerance, and an angle's is less only 
     "vehicle van [ m near [ position 0 5 0 m; m tip [ position 100 0 0 m ] ]; m far [ position 0 0 900 m ] ]"
   )
   (part, angle) = each(("near", 1e-6), ("tip", 1e-3), ("far", 1e-3))
-  slack = rig.slack(rig.find(part), Tolerance { distance: 0.001, angle: 0.01 })
+  slack = rig.get(rig.find(part)).slack(Tolerance { distance: 0.001, angle: 0.01 })
   expect (slack.distance - 1e-4).abs() < 1e-18 and (slack.angle - angle).abs() < 1e-18
 }
 

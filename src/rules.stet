@@ -1,7 +1,8 @@
 // What an edit promises, for claims to use. These are written apart from the checks that run, and
 // call none of them, so that a check can't be weakened without a proof failing.
 import ./geometry { Pose, Tolerance, Turn, Vector, angle_between }
-import ./rig { Placed, Rig }
+import ./placement { Placed }
+import ./rig { Rig }
 
 pub spec fn is_near(a: Vector, b: Vector, tolerance: Tolerance) -> Bool {
   (a - b).length() <= tolerance.distance
