@@ -37,12 +37,11 @@ pub spec fn Description.is_kept_outside_vehicle(self, text: [u8]) -> Bool {
     }
 }
 
-const byte_order_mark = "\u{feff}"
-
 // In meters or radians. Anything finer would be lost in the rounding of floats.
 const finest_tolerance = 1e-9
 
-fn read_tolerance(line: Line) -> Tolerance {
+// Reads a description's `tolerance` or a run's `limit`.
+pub fn read_tolerance(line: Line) -> Tolerance {
   var reader = Reader.after_keyword(line)
   distance = reader.measures(1, :length)[0].value
   angle = reader.measures(1, :angle)[0].value
@@ -50,7 +49,7 @@ fn read_tolerance(line: Line) -> Tolerance {
 
   // The factor lets the limit itself be written in any unit, however that rounds.
   if min(distance, angle) < finest_tolerance * 0.999999 {
-    fail line.mistake("a tolerance has to be at least 1e-9 m and 1e-9 rad")
+    fail line.mistake("a {line.words[0].text} has to be at least 1e-9 m and 1e-9 rad")
   }
 
   Tolerance { distance, angle }
@@ -67,8 +66,7 @@ pub fn Description.read(source: Str) -> Description {
   }
 
   check_line_breaks(source)
-  first = if source.starts_with(byte_order_mark) { byte_order_mark.size } else { 0 }
-  var cursor = Cursor { source, at: first }
+  var cursor = Cursor.at_start(source)
   var tolerance: Tolerance? = none, assemblies = List<Section>(), vehicle: Section? = none
   loop {
     invariant every assembly in assemblies {

@@ -21,6 +21,12 @@ pub spec fn Block.bytes(self) -> [u8] {
 // A position in the source, at the start of a line.
 pub data Cursor { source: Str, at: Size, line_number: Int = 0 } where at <= source.size
 
+const byte_order_mark = "\u{feff}"
+
+pub fn Cursor.at_start(source: Str) -> Cursor {
+  Cursor { source, at: if source.starts_with(byte_order_mark) { byte_order_mark.size } else { 0 } }
+}
+
 fn Cursor.next_line(edit self) -> Line? {
   claim @source == old @source and @at >= old @at
   claim if result is some(line) { line.bytes() == @source.bytes[old @at..@at] }

@@ -1,0 +1,94 @@
+// Reads a calibration run: its `measure` blocks and its `limit`.
+import ./description { read_tolerance }
+import ./geometry { Tolerance }
+import ./lines { Line, Mistake, check_line_breaks, has_lone_cr }
+import ./outline { Block, Cursor }
+import ./position { Position }
+import ./rotation { Rotation }
+
+pub data Adjust { line_number: Int, name: Text }
+
+// A `measure` block, with its parts named as they're written.
+pub data Measure {
+  line_number: Int,
+  part: Text,
+  reference: Text?,
+  position: Position? = none,
+  rotation: Rotation? = none,
+  adjust: Adjust? = none,
+}
+
+// How far a run may shift or turn any part.
+pub data Limit { line_number: Int, most: Tolerance }
+
+pub data Run { measures: List<Measure>, limit: Limit? }
+
+fn unknown_statement(line: Line) -> Mistake {
+  line.mistake(`expected "measure PART {", "measure PART from PART {" or "limit LENGTH ANGLE"`)
+}
+
+fn Measure.read_statement(edit self, keyword: Str, line: Line) {
+  match keyword {
+    "position" => @position = Position.read(line)
+    "rotation" => @rotation = Rotation.read(line)
+    "adjust" => {
+      [_, name] = line.word_texts() else fail line.mistake(`expected "adjust PART"`)
+      @adjust = Adjust { line_number: line.number, name }
+    }
+    else => fail line.mistake("expected position, rotation or adjust, but found \"{keyword}\"")
+  }
+}
+
+fn Measure.read(block: Block) -> Measure {
+  line_number = block.open.number
+  var measure = match block.open.word_texts() {
+    ["measure", part, _] => Measure { line_number, part, reference: none }
+    ["measure", part, "from", reference, _] => Measure { line_number, part, reference }
+    else => fail unknown_statement(block.open)
+  }
+
+  var given = Set<Text>()
+  for item in block.items {
+    match item {
+      :block(inner) => fail inner.open.mistake("a measurement can't have a block inside it")
+      :line(line) => {
+        keyword = line.word(0) else continue
+        if given.has(keyword) { fail line.mistake("the {keyword} is given twice") }
+        given.add(keyword)
+        measure.read_statement(keyword, line)
+      }
+    }
+  }
+
+  if measure.position is none and measure.rotation is none {
+    fail block.open.mistake("a measurement needs a position, a rotation or both")
+  }
+
+  measure
+}
+
+pub fn Run.read(source: Str) -> Run {
+  claim if has_lone_cr(source.bytes) {
+    fails Mistake(mistake) and mistake.is_at_first_lone_cr(source.bytes)
+  }
+
+  check_line_breaks(source)
+  var cursor = Cursor.at_start(source), run = Run { measures: [], limit: none }
+  while cursor.next_item() is some(item) {
+    match item {
+      :block(block) => run.measures.push(Measure.read(block))
+      :line(line) => {
+        keyword = line.word(0) else continue
+        if keyword != "limit" { fail unknown_statement(line) }
+        if run.limit is not none { fail line.mistake("the limit is given twice") }
+        run.limit = Limit { line_number: line.number, most: read_tolerance(line) }
+      }
+    }
+  }
+
+  if run.measures.is_empty() {
+    fail Mistake { line_number: max(cursor.line_number, 1), message: "the run has no measurement" }
+  }
+
+  run
+}
