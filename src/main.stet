@@ -111,17 +111,6 @@ fn run(command: Command) -> Text {
   }
 }
 
-fn explain_lookup(error: LookupError) -> Text {
-  match error {
-    :unknown(name) => "there's no part named \"{name}\""
-    :ambiguous(name, matches) => {
-      shown = matches.first_items(5).map(path => path.join("/"))
-      more = if matches.size > shown.size { ", ..." } else { "" }
-      "\"{name}\" names {matches.size} parts: {shown.join(", ")}{more}"
-    }
-  }
-}
-
 // Prints the message on standard error, with any control characters escaped, and returns the code.
 fn stop(exit_code: u8, message: Str) -> u8 {
   io.report(exit_code, "mounts: {system.unquoted_line(message)}")
@@ -137,7 +126,7 @@ fn main() -> u8 {
       BadOption(option) => stop(bad_input, "--{option.name}: {option.message}")
       Refusal(refusal) => stop(refused, refusal.message)
       Unreadable(result) => stop(refused, "the result wouldn't be valid: {result.reason}")
-      LookupError(error) => stop(refused, explain_lookup(error))
+      LookupError(error) => stop(refused, error.message())
     }
   }
 

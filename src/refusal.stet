@@ -5,8 +5,16 @@ pub table Refusal  | message: Str {
   under_itself     | "a part can't be placed under itself or its own descendant"
   name_taken       | "the new parent already has a part of that name: choose another with --as"
   reference_moves  | "a part can't be measured from itself, or from a part that moves with it"
+  not_a_carrier    | "only the measured part, or one that carries it, can be adjusted"
   out_of_tolerance | "the result can't be worked out to within the tolerance"
 }
 
 // The edited text wouldn't be a valid description.
 pub data Unreadable { reason: Text }
+
+// A run is refused because of one of its lines.
+pub data RefusedLine { line_number: Int, message: Text }
+
+pub fn Refusal.at(self, line_number: Int) -> RefusedLine {
+  RefusedLine { line_number, message: @message }
+}

@@ -14,6 +14,17 @@ pub type Rig {
 
 pub type LookupError = unknown(name: Text) | ambiguous(name: Text, matches: List<PartPath>)
 
+pub fn LookupError.message(self) -> Text {
+  match self {
+    :unknown(name) => "there's no part named \"{name}\""
+    :ambiguous(name, matches) => {
+      shown = matches.first_items(5).map(path => path.join("/"))
+      more = if matches.size > shown.size { ", ..." } else { "" }
+      "\"{name}\" names {matches.size} parts: {shown.join(", ")}{more}"
+    }
+  }
+}
+
 fn place(placed: Placed, path: PartPath, edit all: Map<PartPath, Placed>) {
   all[path] = placed
   for name, part in placed.part.children {
