@@ -50,7 +50,7 @@ fn rotation_line(current: Rotation, measured: Rotation, frame: Pose?, slack: F64
 }
 
 // A loose tolerance is no reason to throw away digits that someone has measured.
-fn rounding_tolerance(stated: Tolerance) -> Tolerance {
+pub fn rounding_tolerance(stated: Tolerance) -> Tolerance {
   claim if stated.distance > 0.0 {
     0.0 < result.distance <= stated.distance and result.distance <= default_tolerance.distance
   }
@@ -67,7 +67,7 @@ fn rounding_tolerance(stated: Tolerance) -> Tolerance {
 
 // Returns the lines that say what was measured. Each is written as the part's own is, or else as
 // the measurement was.
-fn statements(
+pub fn statements(
   draft: Draft,
   path: [Text],
   measurement: Measurement,
@@ -133,7 +133,7 @@ pub fn calibrate(rig: Rig, part: [Text], measurement: Measurement) -> Text {
   claim if succeeds { rig.description.is_kept_outside_vehicle(result.bytes) }
   claim if succeeds {
     printed = Rig.read(result)
-    rules.leaves_others_alone(rig, printed, part)
+    rules.leaves_others_alone(rig, printed, [part])
       and measurement.is_met(rig, printed, part)
       and rules.keeps_comments(rig.description.source, result)
   }
@@ -145,7 +145,7 @@ pub fn calibrate(rig: Rig, part: [Text], measurement: Measurement) -> Text {
 
   text = rig.description.with_vehicle(calibrated_vehicle(rig, part, measurement))
   after = checks.read_back(text, rig)
-  if not checks.changes_only(rig, after, part) { panic("a calibration changed another part") }
+  if not checks.changes_only(rig, after, [part]) { panic("a calibration changed another part") }
   if not is_as_measured(rig, after, part, measurement) { fail Refusal.out_of_tolerance }
   text
 }

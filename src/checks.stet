@@ -23,15 +23,16 @@ pub fn is_same_vehicle(before: Rig, after: Rig, from: [Text], to: [Text]) -> Boo
   })
 }
 
-// Returns whether the rig has the same parts, of the same kinds, and all but `part` sit on their
-// parents exactly as they did.
-pub fn changes_only(before: Rig, after: Rig, part: [Text]) -> Bool {
-  claim result == rules.leaves_others_alone(before, after, part)
+// Returns whether the rig has the same parts, of the same kinds, and all but the rewritten ones sit
+// on their parents exactly as they did.
+pub fn changes_only(before: Rig, after: Rig, rewritten: [PartPath]) -> Bool {
+  claim result == rules.leaves_others_alone(before, after, rewritten)
 
+  exempt = Set.of(rewritten)
   after.parts.size == before.parts.size and before.parts.all((path, was) => {
     after.parts.get(path) is some(now)
       and now.part.kind == was.part.kind
-      and (path == part or now.part.local_pose() == was.part.local_pose())
+      and (exempt.has(path) or now.part.local_pose() == was.part.local_pose())
   })
 }
 

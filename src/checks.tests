@@ -23,7 +23,7 @@ test is_move_of_a {
 }
 
 fn changes_only_a(after: Str) -> Bool {
-  changes_only(rig_of("m a [ m tip [] ]"), rig_of(after), ["v", "a"])
+  changes_only(rig_of("m a [ m tip [] ]"), rig_of(after), [["v", "a"]])
 }
 
 test changes_only_a {

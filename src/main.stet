@@ -125,7 +125,7 @@ fn main() -> u8 {
       UnknownUnit(unknown) => stop(bad_input, unknown.message)
       BadOption(option) => stop(bad_input, "--{option.name}: {option.message}")
       Refusal(refusal) => stop(refused, refusal.message)
-      Unreadable(result) => stop(refused, "the result wouldn't be valid: {result.reason}")
+      Unreadable(result) => stop(refused, result.message())
       LookupError(error) => stop(refused, error.message())
     }
   }

@@ -12,9 +12,15 @@ pub table Refusal  | message: Str {
 // The edited text wouldn't be a valid description.
 pub data Unreadable { reason: Text }
 
+pub fn Unreadable.message(self) -> Text { "the result wouldn't be valid: {@reason}" }
+
 // A run is refused because of one of its lines.
 pub data RefusedLine { line_number: Int, message: Text }
 
 pub fn Refusal.at(self, line_number: Int) -> RefusedLine {
   RefusedLine { line_number, message: @message }
+}
+
+pub fn Unreadable.at(self, line_number: Int) -> RefusedLine {
+  RefusedLine { line_number, message: @message() }
 }

@@ -3,6 +3,7 @@
 import ./geometry { Pose, Tolerance, Turn, Vector, angle_between }
 import ./placement { Placed }
 import ./rig { Rig }
+import ./header { PartPath }
 
 pub spec fn is_near(a: Vector, b: Vector, tolerance: Tolerance) -> Bool {
   (a - b).length() <= tolerance.distance
@@ -33,12 +34,13 @@ pub spec fn is_move(before: Rig, after: Rig, from: [Text], to: [Text]) -> Bool {
   }
 }
 
-// There are the same parts, of the same kinds, and all but `part` sit on their parents as they did.
-pub spec fn leaves_others_alone(before: Rig, after: Rig, part: [Text]) -> Bool {
+// There are the same parts, of the same kinds, and all but the rewritten ones sit on their parents
+// as they did.
+pub spec fn leaves_others_alone(before: Rig, after: Rig, rewritten: [PartPath]) -> Bool {
   after.parts.size == before.parts.size and every path, was in before.parts {
     after.parts.get(path) is some(now)
       and now.part.kind == was.part.kind
-      and if path != part { now.part.local_pose() == was.part.local_pose() }
+      and if not rewritten.has(path) { now.part.local_pose() == was.part.local_pose() }
   }
 }
 
