@@ -2,16 +2,20 @@
 import cli
 import io
 import system
+import ./applying { apply }
 import ./calibration { Measurement, calibrate }
 import ./header { is_name }
 import ./lines { Line, Mistake, check_line_breaks }
 import ./numbers { Dimension, UnknownUnit }
+import ./ordering { Conflicts }
 import ./position { Position }
-import ./refusal { Refusal, Unreadable }
+import ./refusal { Refusal, RefusedLine, Unreadable }
 import ./reparenting { move_part }
 import ./report
 import ./rig { LookupError, Rig }
 import ./rotation { Form, Rotation }
+import ./runs { Run }
+import ./steps { Step }
 
 // Reads and edits a description of a vehicle's sensor mounts. FILE may be - for standard input.
 // Name a part by its path, such as van/roof/laser, or by any end of it that's unique.
@@ -20,6 +24,7 @@ type Command =
   | locate(file: cli.FileOrDash, part: Text, Locate)        // print a part's position and rotation
   | move(file: cli.FileOrDash, part: Text, Move)            // print the file with a new parent
   | calibrate(file: cli.FileOrDash, part: Text, Calibrate)  // print the file with a measured pose
+  | apply(file: cli.FileOrDash, run: cli.FileOrDash)        // print the file with a run's poses
 
 data Locate {
   relative_to: Text?,     // measure from this part, and not from the vehicle
@@ -53,12 +58,16 @@ Locate is cli.Cli {
 }
 
 type BadOption { name: Text, message: Text }
+type TwoDashes {}
+
+// `apply` reads two files, so its messages say which one they're about.
+type InFile { file: cli.FileOrDash, exit_code: u8, message: Text }
 
 const refused = 1
 const bad_input = 2
 const lost_output = 3
 
-fn read_rig(file: cli.FileOrDash) -> Rig {
+fn read_file<T: Owned>(file: cli.FileOrDash, read: fn(Str) -> T fails Mistake) -> T {
   bytes = io.reader_or_stdin(file.path()).read_all()
   source = bytes.utf8() else {
     check_line_breaks(bytes)  // A lone CR is reported ahead of any other mistake.
@@ -67,8 +76,10 @@ fn read_rig(file: cli.FileOrDash) -> Rig {
     fail Mistake { line_number: at + 1, message: "the text isn't UTF-8" }
   }
 
-  Rig.read(source)
+  read(source)
 }
+
+fn read_rig(file: cli.FileOrDash) -> Rig { read_file(file, Rig.read) }
 
 fn run_locate(rig: Rig, part: Str, options: Locate) -> Text {
   style = report.Style {
@@ -102,12 +113,45 @@ fn run_calibrate(rig: Rig, part: Str, options: Calibrate) -> Text {
   calibrate(rig, rig.find(part), measurement)
 }
 
+fn at_line(line_number: Int, message: Str) -> Text { "line {line_number}: {message}" }
+
+fn mistake_in(file: cli.FileOrDash, mistake: Mistake) -> InFile {
+  InFile { file, exit_code: bad_input, message: at_line(mistake.line_number, mistake.message) }
+}
+
+fn answer_run(rig: Rig, measured: Run) -> Text {
+  apply(rig, measured.measures.map(measure => Step(rig, measure))).description.source
+}
+
+fn run_apply(file: cli.FileOrDash, run_file: cli.FileOrDash) -> Text {
+  if file.path() is none and run_file.path() is none { fail TwoDashes {} }
+  rig = read_rig(file) catch Mistake(mistake) { fail mistake_in(file, mistake) }
+  measured = read_file(run_file, Run.read) catch Mistake(mistake) {
+    fail mistake_in(run_file, mistake)
+  }
+
+  answer_run(rig, measured) catch failure {
+    message = match failure {
+      RefusedLine(refusal) => at_line(refusal.line_number, refusal.message)
+      Conflicts(conflicts) => conflicts.message()
+      Unreadable(result) => result.message()
+    }
+
+    fail InFile { file: run_file, exit_code: refused, message }
+  }
+}
+
+fn name_of(file: cli.FileOrDash) -> Str {
+  if file.path() is none { "standard input" } else { file.text() }
+}
+
 fn run(command: Command) -> Text {
   match command {
     :list(file) => report.list_parts(read_rig(file))
     :locate(file, part, options) => run_locate(read_rig(file), part, options)
     :move(file, part, options) => run_move(read_rig(file), part, options)
     :calibrate(file, part, options) => run_calibrate(read_rig(file), part, options)
+    :apply(file, run_file) => run_apply(file, run_file)
   }
 }
 
@@ -121,12 +165,14 @@ fn main() -> u8 {
   output = run(command) catch failure {
     return match failure {
       io.Error(error) => stop(bad_input, "{error}")
-      Mistake(mistake) => stop(bad_input, "line {mistake.line_number}: {mistake.message}")
+      Mistake(mistake) => stop(bad_input, at_line(mistake.line_number, mistake.message))
       UnknownUnit(unknown) => stop(bad_input, unknown.message)
       BadOption(option) => stop(bad_input, "--{option.name}: {option.message}")
       Refusal(refusal) => stop(refused, refusal.message)
       Unreadable(result) => stop(refused, result.message())
       LookupError(error) => stop(refused, error.message())
+      TwoDashes(_) => stop(bad_input, "FILE and RUN can't both be standard input")
+      InFile(error) => stop(error.exit_code, "{name_of(error.file)}: {error.message}")
     }
   }
 

@@ -1,10 +1,12 @@
 // These tests run the real main on a simulated machine.
 import server/scenarios { CommandResult, run_command, start_command, write_file }
+import ./helpers { source_of }
 
 const van: Str = embed "../examples/van.rig"
+const pods: Str = embed "../examples/pods.rig"
 
 fn with_tool(scene: fn()) {
-  scenarios.run(main, autostart: false, files: [("van.rig", van)], scene)
+  scenarios.run(main, autostart: false, files: [("van.rig", van), ("pods.rig", pods)], scene)
 }
 
 fn error(exit_code: u8, message: Str) -> CommandResult {
@@ -167,5 +169,94 @@ test "an edit that's doubtful or out of range prints only a message" with scenar
     )
     expect run_command("move - bumper --under roof", input: far)
       == error(1, "the result wouldn't be valid: 1800000 is too large")
+  })
+}
+
+fn apply_to_pods(short_run: Str) -> CommandResult {
+  write_file("jan.run", source_of(short_run))
+  run_command("apply pods.rig jan.run")
+}
+
+// Returns pods.rig with an override at the end of its left pod.
+fn pods_with(override: Str) -> Text {
+  added = source_of(override).lines().map(line => "    {line}\n").join("")
+  pods.replace(" 90 deg\n", " 90 deg\n\n{added}")
+}
+
+test "apply measures from a part as the run leaves it" with scenarios {
+  laser = "measure left/plate/laser from chin [ position -2003 550 1451 mm ]"
+  chin = "measure chin [ position 3605 0 450 mm  # exactly the limit ]"
+  stdout =
+    pods_with("override plate [ override laser [ position 0 -2 39 mm ] ]").replace("3.60", "3.605")
+  with_tool(() => {
+    expect apply_to_pods("# January; limit 5 mm 1 deg; {laser} {chin}") == CommandResult { stdout }
+    expect run_command("apply - jan.run", input: stdout) == CommandResult { stdout }
+  })
+}
+
+test "apply adjusts a carrier after the parts that are on it" with scenarios {
+  input = source_of("""
+    measure left/plate/laser from van [
+      position 1.603 0.55 1.9 m; rotation rpy 0 0 91 deg; adjust left
+    ]
+    measure left/plate/laser [ position 0 0 40 mm ]
+    """)
+
+  stdout = pods_with("override plate [ override laser [ position 0 0 40 mm ] ]")
+    .replace("1600 550.0 1850", "1603 550.0 1848")
+    .replace(" 90 deg", " 91 deg")
+
+  with_tool(() => {
+    expect run_command("apply pods.rig -", input: input) == CommandResult { stdout }
+  })
+}
+
+test "apply swings one carrier and shifts another" with scenarios {
+  swing = "measure right/plate/laser from chin [ adjust right; rotation rpy 90 0 -90 deg ]"
+  shift =
+    "measure left/plate/laser from right/plate/laser [ position -1100 3 0 mm; adjust left/plate ]"
+  stdout = pods_with("override plate [ position 0 0 15 mm ]")
+    .replace("160 -55 185", "165 -55 190")
+    .replace("0 0 -90", "90 0 -90")
+
+  with_tool(() => {
+    expect apply_to_pods(swing + shift) == CommandResult { stdout }
+  })
+}
+
+test "a run that's refused prints only a message, with its file and its lines" with scenarios {
+  chin = "measure chin from left/plate/laser [ position -550 -2000 -1450 mm ]"
+  ring = "measure left from chin [ position -2000 550 1400 mm ]"
+  right = "measure right [ position 0 0 0 m ]"
+  waits = "these measurements wait for each other in a ring"
+  with_tool(() => {
+    expect apply_to_pods(chin + ring) == error(1, "jan.run: line 1, line 4: {waits}")
+    expect apply_to_pods(right + chin + ring + right) == error(
+      1,
+      "jan.run: line 1, line 10: these measurements rewrite the same part; line 4, line 7: {waits}",
+    )
+    expect apply_to_pods("{chin} measure left/plate/laser [ position 0 0 40 mm; adjust left ]")
+      == error(1, "jan.run: line 4: {Refusal.reference_moves.message}")
+    expect apply_to_pods("{chin} measure radar [ position 0 0 0 m ]")
+      == error(1, `jan.run: line 4: there's no part named "radar"`)
+  })
+}
+
+test "apply names the file that has a mistake, ahead of any refusal" with scenarios {
+  with_tool(() => {
+    expect apply_to_pods("measure radar [ position 0 0 0 m ] measure left [ rotation rpy 0 0 91 ]")
+      == error(
+        2,
+        "jan.run: line 5: a unit is missing: write one after each number, or one after them all",
+      )
+    write_file("latin", concat(["\n# 90", [u8(0xb0)]]))
+    for files in ["latin jan.run", "pods.rig latin"] {
+      expect run_command("apply {files}") == error(2, "latin: line 2: the text isn't UTF-8")
+    }
+
+    expect run_command("apply - jan.run", input: "}")
+      == error(2, "standard input: line 1: this } closes nothing")
+    expect run_command("apply pods.rig x") == error(2, `"x": no such file or folder`)
+    expect run_command("apply - -") == error(2, "FILE and RUN can't both be standard input")
   })
 }

@@ -14,6 +14,12 @@ pub data Conflict { line_numbers: List<Int>, cause: Cause }
 // The measurements can't be put in order.
 pub data Conflicts { all: List<Conflict> }
 
+fn Conflict.message(self) -> Text {
+  "{@line_numbers.map(number => "line {number}").join(", ")}: {@cause.message}"
+}
+
+pub fn Conflicts.message(self) -> Text { @all.map(conflict => conflict.message()).join("; ") }
+
 // Returns the parts that carry the step's measured part or its reference, but not both. Each of
 // those two counts as carrying itself.
 fn links(step: Step) -> List<PartPath> {
