@@ -6,6 +6,7 @@ import ./applying { apply }
 import ./calibration { Measurement, calibrate }
 import ./header { is_name }
 import ./lines { Line, Mistake, check_line_breaks }
+import ./movement
 import ./numbers { Dimension, UnknownUnit }
 import ./ordering { Conflicts }
 import ./position { Position }
@@ -20,11 +21,11 @@ import ./steps { Step }
 // Reads and edits a description of a vehicle's sensor mounts. FILE may be - for standard input.
 // Name a part by its path, such as van/roof/laser, or by any end of it that's unique.
 type Command =
-  | list(file: cli.FileOrDash)                              // print every part's path
-  | locate(file: cli.FileOrDash, part: Text, Locate)        // print a part's position and rotation
-  | move(file: cli.FileOrDash, part: Text, Move)            // print the file with a new parent
-  | calibrate(file: cli.FileOrDash, part: Text, Calibrate)  // print the file with a measured pose
-  | apply(file: cli.FileOrDash, run: cli.FileOrDash)        // print the file with a run's poses
+  | list(file: cli.FileOrDash)                               // print every part's path
+  | locate(file: cli.FileOrDash, part: Text, Locate)         // print a part's position and rotation
+  | move(file: cli.FileOrDash, part: Text, Move)             // print the file with a new parent
+  | calibrate(file: cli.FileOrDash, part: Text, Calibrate)   // print the file with a measured pose
+  | apply(file: cli.FileOrDash, run: cli.FileOrDash, Apply)  // print the file with a run's poses
 
 data Locate {
   relative_to: Text?,     // measure from this part, and not from the vehicle
@@ -46,7 +47,12 @@ data Calibrate {
   relative_to: Text?,  // what it was measured from, if not its parent
 } where position is not none or rotation is not none, "give --position, --rotation or both"
 
+data Apply {
+  report: Bool,  // print how far each part would move, and not the file
+}
+
 Command is cli.Cli
+Apply is cli.Cli
 Move is cli.Cli { under as "--under PARENT", new_name as "--as NAME" }
 Calibrate is cli.Cli { relative_to as "--relative-to PART" }
 
@@ -119,18 +125,21 @@ fn mistake_in(file: cli.FileOrDash, mistake: Mistake) -> InFile {
   InFile { file, exit_code: bad_input, message: at_line(mistake.line_number, mistake.message) }
 }
 
-fn answer_run(rig: Rig, measured: Run) -> Text {
-  apply(rig, measured.measures.map(measure => Step(rig, measure))).description.source
+fn answer_run(rig: Rig, measured: Run, options: Apply) -> Text {
+  after = apply(rig, measured.measures.map(measure => Step(rig, measure)))
+  if options.report { return movement.report(rig, after, measured.limit) }
+  if measured.limit is some(limit) { movement.check_limit(rig, after, limit) }
+  after.description.source
 }
 
-fn run_apply(file: cli.FileOrDash, run_file: cli.FileOrDash) -> Text {
+fn run_apply(file: cli.FileOrDash, run_file: cli.FileOrDash, options: Apply) -> Text {
   if file.path() is none and run_file.path() is none { fail TwoDashes {} }
   rig = read_rig(file) catch Mistake(mistake) { fail mistake_in(file, mistake) }
   measured = read_file(run_file, Run.read) catch Mistake(mistake) {
     fail mistake_in(run_file, mistake)
   }
 
-  answer_run(rig, measured) catch failure {
+  answer_run(rig, measured, options) catch failure {
     message = match failure {
       RefusedLine(refusal) => at_line(refusal.line_number, refusal.message)
       Conflicts(conflicts) => conflicts.message()
@@ -151,7 +160,7 @@ fn run(command: Command) -> Text {
     :locate(file, part, options) => run_locate(read_rig(file), part, options)
     :move(file, part, options) => run_move(read_rig(file), part, options)
     :calibrate(file, part, options) => run_calibrate(read_rig(file), part, options)
-    :apply(file, run_file) => run_apply(file, run_file)
+    :apply(file, run_file, options) => run_apply(file, run_file, options)
   }
 }
 

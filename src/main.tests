@@ -260,3 +260,25 @@ test "apply names the file that has a mistake, ahead of any refusal" with scenar
     expect run_command("apply - -") == error(2, "FILE and RUN can't both be standard input")
   })
 }
+
+test "a run that's over its limit is reported, but not applied" with scenarios {
+  blocks = "measure chin [ position 3.601 0 0.450 m ] measure left [ rotation rpy 0 2 90 deg ]"
+  over = "a part would be over the limit"
+  stdout = """
+    van/left 0.000 mm 2.000 deg
+    van/left/plate 0.419 mm 2.000 deg
+    van/left/plate/laser 1.745 mm 2.000 deg over the limit
+    van/chin 1.000 mm 0.000 deg
+
+    """
+
+  with_tool(() => {
+    expect apply_to_pods("limit 1 mm 2 deg; {blocks}")
+      == error(1, "jan.run: line 1: {over}: van/left/plate/laser 1.745 mm 2.000 deg")
+    expect run_command("apply pods.rig jan.run --report") == CommandResult { stdout }
+    expect apply_to_pods("{blocks} limit 0.1 mm 2 deg")
+      == error(1, "jan.run: line 7: {over}: van/left/plate 0.419 mm 2.000 deg")
+    twice = apply_to_pods(blocks + blocks)
+    expect twice.exit_code == 1 and run_command("apply pods.rig jan.run --report") == twice
+  })
+}
