@@ -37,11 +37,41 @@ fn take_step(edit draft: Draft, step: Step, slack: Tolerance) -> Change {
   Change { statements, expected }
 }
 
+// Each try settles nearly all that the one before left, so only floats that are too coarse for the
+// tolerance can use these up.
+const max_tries = 50
+
 // Returns each step's change, worked out from the rounded numbers of those before it.
+//
+// A later step can lengthen an earlier one's arm, or tip a number that was just on the edge of its
+// slack. Applying the run again would then change that step's lines, so this starts over and gives
+// it less slack.
 fn plan(rig: Rig, steps: [Step]) -> List<Change> {
   tolerance = rounding_tolerance(rig.description.tolerance)
-  var draft = Draft.of(rig)
-  steps.map(step => take_step(edit draft, step, draft.get(step.adjusted).slack(tolerance)))
+  var most_slack = steps.map(_ => tolerance), tries = 0
+  loop {
+    var draft = Draft.of(rig), changes = List<Change>()
+    for at, step in steps {
+      slack = draft.get(step.adjusted).slack(tolerance).finer(most_slack[at])
+      changes.push(take_step(edit draft, step, slack))
+    }
+
+    tries += 1
+    var is_settled = true
+    for at, step in steps {
+      placed = draft.get(step.adjusted)
+      slack = placed.slack(tolerance)
+      if statements_for(draft, step, slack).all(line => placed.part.has_pose_line(line)) {
+        continue
+      }
+
+      if tries == max_tries { fail Refusal.out_of_tolerance.at(step.line_number) }
+      most_slack[at] = slack.finer(most_slack[at]).scaled(0.99)
+      is_settled = false
+    }
+
+    if is_settled { return changes }
+  }
 }
 
 fn changed_vehicle(rig: Rig, steps: [Step], changes: [Change]) -> Block {

@@ -67,3 +67,26 @@ test "a run is refused if floats are too coarse for the tolerance" {
   message = Refusal.out_of_tolerance.message
   expect applied(source, run) fails RefusedLine { line_number: 4, message }
 }
+
+test "an angle is rounded for the arm that the whole run gives its part" {
+  run = "measure arm [ rotation rpy 0 0 1 mrad ] measure tip from v [ position 500 0 0 m ]"
+  once = applied(arm_with("rotation rpy 0 0 0 deg"), run)
+  expect applied(once, run) == once
+  expect once.contains("rotation rpy 0 0 0.0572958 deg")
+}
+
+// Only a float's error decides whether such a number stays, and the arm's move changes that error.
+test "a number that's off by just a tenth of the tolerance doesn't change the second time" {
+  source = arm_with("m eye [ position 0 0 0 mm ]")
+  for offset in 1..=20 {
+    run = """
+      measure eye from tip [ position -499.999 0 0 mm ]
+      measure eye from v [ adjust arm; position {offset} 0 0 m ]
+      """
+
+    for text in [run, run.replace("499.999", "500.001")] {
+      once = applied(source, text)
+      expect applied(once, text) == once
+    }
+  }
+}

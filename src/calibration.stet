@@ -59,10 +59,7 @@ pub fn rounding_tolerance(stated: Tolerance) -> Tolerance {
     0.0 < result.angle <= stated.angle and result.angle <= default_tolerance.angle
   }
 
-  Tolerance {
-    distance: min(stated.distance, default_tolerance.distance),
-    angle: min(stated.angle, default_tolerance.angle),
-  }
+  stated.finer(default_tolerance)
 }
 
 // Returns the lines that say what was measured. Each is written as the part's own is, or else as

@@ -29,6 +29,10 @@ pub fn Part.read_pose_line(edit self, line: Line) {
   }
 }
 
+pub fn Part.has_pose_line(self, line: Line) -> Bool {
+  @position?.line == line or @rotation?.line == line
+}
+
 fn not_inherited(line: Line, name: Str) -> lines.Mistake {
   line.mistake("no assembly puts a part named {name} here")
 }
