@@ -68,7 +68,7 @@ pub fn Rig.find(self, name: Str) -> PartPath {
 
   names = split_path(name)
   if @parts.has(names) { return names }
-  matches = @parts.keys().filter(path => path.last_items(names.size) == names)
+  matches = @parts.filter((path, _) => path.last_items(names.size) == names).keys()
   if matches.is_empty() { fail LookupError.unknown(name) }
   if matches.size > 1 { fail LookupError.ambiguous(name, matches) }
   matches[0]

@@ -21,6 +21,18 @@ test "$("$PROGRAM" list wide.rig | wc -l)" -eq 60001
 "$PROGRAM" calibrate wide.rig m9/plate --relative-to van --position '1 2 3 m' > calibrated.rig
 "$PROGRAM" locate calibrated.rig m9/plate/laser | grep -qx 'position 1 2 3.0254 m'
 
+# Each pod is measured from the next, which the run also moves.
+awk 'BEGIN {
+  for (i = 0; i < 1000; i++) {
+    print "measure m" i "/plate/laser from m" i + 1 "/plate/laser {"
+    print " position 0 0 1 mm\n adjust m" i "\n}"
+  }
+}' > wide.run
+
+"$PROGRAM" apply wide.rig wide.run > applied.rig
+"$PROGRAM" locate applied.rig m0 | grep -qx 'position 1 0 1 m'
+test "$("$PROGRAM" apply wide.rig wide.run --report | wc -l)" -eq 3000
+
 awk 'BEGIN {
   print "vehicle van {"
   for (i = 1; i < 1000; i++) print "link p" i " {\nposition 0 0 1 m\nrotation rpy 0 0 1 deg"
@@ -33,6 +45,12 @@ grep -qx 'position 0 0 999 m' moved.rig
 grep -qx 'rotation rpy 0 0 -81 deg' moved.rig
 "$PROGRAM" calibrate deep.rig p999 --relative-to van --position '0 0 1000 m' > calibrated.rig
 grep -qx 'position 0 0 2 m' calibrated.rig
+
+awk 'BEGIN {
+  for (i = 999; i > 0; i--) print "measure p" i " from van {\nposition 0 0 " 2 * i " m\n}"
+}' > deep.run
+
+test "$("$PROGRAM" apply deep.rig deep.run | grep -cx 'position 0 0 2 m')" -eq 999
 
 # Far past the limit on nesting, a file is refused before it can overflow the stack.
 expect_too_deep() {
