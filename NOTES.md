@@ -42,7 +42,7 @@
 - So that a float's rounding can't hide an error, a number is at most 1,000,000 m or rad, and a tolerance at least 1e-9 m and 1e-9 rad. Parts nest at most 1,000 deep, counting the vehicle. An edit whose result would break a limit is refused.
 - A run's measurements are written in the order that `list` gives their rewritten parts, except that each is preceded by those that it waits for. New overrides are added in that order.
 - A carrier's lines keep their units, even if they come from an assembly. A swing writes a position only if it changes it.
-- If applying a run again would change a line, that line is rounded more finely in the first place. That happens when a later measurement lengthens the part's arm, or when a number is just on the edge of counting as unchanged. If floats are too coarse for that to help, the run is refused.
+- If applying a run again would change a line, its numbers are rounded more finely in the first place. Each angle then suits the arm that the whole run gives its part, and a number that's just on the edge of counting as unchanged is changed. If floats are too coarse for that to help, the run is refused.
 - The name after `adjust` is looked up among all the parts, and not only the carriers. One that doesn't carry the measured part is a refusal.
 - `apply` reports a mistake in the description first, then one in the run, then the first block that's refused by itself, and then all the rings and pairs together. `--report` lifts only the limit. A message calls the file `-` "standard input".
 - The report compares the description with the one that would be printed. A half rounds up, and the limit itself isn't rounded.

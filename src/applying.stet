@@ -37,15 +37,20 @@ fn take_step(edit draft: Draft, step: Step, slack: Tolerance) -> Change {
   Change { statements, expected }
 }
 
-// Each try settles nearly all that the one before left, so only floats that are too coarse for the
-// tolerance can use these up.
-const max_tries = 50
+// Returns whether taking the step again would leave its lines as they are.
+fn is_settled(draft: Draft, step: Step, tolerance: Tolerance) -> Bool {
+  placed = draft.get(step.adjusted)
+  statements_for(draft, step, placed.slack(tolerance)).all(line => placed.part.has_pose_line(line))
+}
+
+// Two are nearly always enough. This stops a run whose floats are too coarse for the tolerance.
+const max_tries = 10
 
 // Returns each step's change, worked out from the rounded numbers of those before it.
 //
 // A later step can lengthen an earlier one's arm, or tip a number that was just on the edge of its
-// slack. Applying the run again would then change that step's lines, so this starts over and gives
-// it less slack.
+// slack. Applying the run again would then change a line. So in that case this starts over, with a
+// shade less slack than the result allows.
 fn plan(rig: Rig, steps: [Step]) -> List<Change> {
   tolerance = rounding_tolerance(rig.description.tolerance)
   var most_slack = steps.map(_ => tolerance), tries = 0
@@ -56,21 +61,13 @@ fn plan(rig: Rig, steps: [Step]) -> List<Change> {
       changes.push(take_step(edit draft, step, slack))
     }
 
+    unsettled =
+      steps.first_where(step => not is_settled(draft, step, tolerance)) else return changes
     tries += 1
-    var is_settled = true
+    if tries == max_tries { fail Refusal.out_of_tolerance.at(unsettled.line_number) }
     for at, step in steps {
-      placed = draft.get(step.adjusted)
-      slack = placed.slack(tolerance)
-      if statements_for(draft, step, slack).all(line => placed.part.has_pose_line(line)) {
-        continue
-      }
-
-      if tries == max_tries { fail Refusal.out_of_tolerance.at(step.line_number) }
-      most_slack[at] = slack.finer(most_slack[at]).scaled(0.99)
-      is_settled = false
+      most_slack[at] = draft.get(step.adjusted).slack(tolerance).finer(most_slack[at]).scaled(0.999)
     }
-
-    if is_settled { return changes }
   }
 }
 
