@@ -126,6 +126,10 @@ fn mistake_in(file: cli.FileOrDash, mistake: Mistake) -> InFile {
 }
 
 fn answer_run(rig: Rig, measured: Run, options: Apply) -> Text {
+  claim if succeeds and not options.report and measured.limit is some(limit) {
+    movement.keeps_limit(rig, Rig.read(result), limit)
+  }
+
   after = apply(rig, measured.measures.map(measure => Step(rig, measure)))
   if options.report { return movement.report(rig, after, measured.limit) }
   if measured.limit is some(limit) { movement.check_limit(rig, after, limit) }

@@ -39,8 +39,17 @@ pub fn report(before: Rig, after: Rig, limit: Limit?) -> Text {
   if text.is_empty() { "nothing moves\n" } else { text }
 }
 
+pub spec fn keeps_limit(before: Rig, after: Rig, limit: Limit) -> Bool {
+  every path, was in before.parts {
+    after.parts.get(path) is some(now)
+      and not Movement.between(was.on_vehicle, now.on_vehicle).is_over(limit)
+  }
+}
+
 // Refuses the run by the first part that's over the limit.
 pub fn check_limit(before: Rig, after: Rig, limit: Limit) {
+  claim succeeds == keeps_limit(before, after, limit)
+
   for path, was in before.parts {
     movement = Movement.between(was.on_vehicle, after.get(path).on_vehicle)
     if movement.is_over(limit) {
