@@ -3,6 +3,7 @@
 ## Open questions about the spec
 - May a `limit` be zero? It's "written as a tolerance is", so for now it has a tolerance's least value, and zero is a mistake. `limit 1e-9 m 1e-9 rad` allows no figure but `0.000`.
 - Should a swing pin a carrier's position in an override when it doesn't change it? For now it doesn't, since no position was measured.
+- If repeating a `calibrate` ever changed its own result, a lone block couldn't both match it and be repeatable. It would be repeatable. No drawn case has shown this.
 
 ## Rules that must always hold
 1. Giving a part a new parent doesn't move or turn it on the vehicle by more than the tolerance. Nor does it move, lose or add any other part.
