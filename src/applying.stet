@@ -11,8 +11,8 @@ import ./ordering { in_order }
 import ./outline { Block }
 import ./refusal { Refusal }
 import ./rig { Rig }
-import ./steps { Step }
 import ./rules
+import ./steps { Step }
 
 // The lines for a step's adjusted part, and where the steps before it left its measured part, along
 // the reference's axes.
