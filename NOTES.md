@@ -1,9 +1,7 @@
 # Notes
 
 ## Open questions about the spec
-- May a `limit` be zero? It's "written as a tolerance is", so for now it has a tolerance's least value, and zero is a mistake. `limit 1e-9 m 1e-9 rad` allows no figure but `0.000`.
-- Should a swing pin a carrier's position in an override when it doesn't change it? For now it doesn't, since no position was measured.
-- If repeating a `calibrate` ever changed its own result, a lone block couldn't both match it and be repeatable. It would be repeatable. No drawn case has shown this.
+None.
 
 ## Rules that must always hold
 1. Giving a part a new parent doesn't move or turn it on the vehicle by more than the tolerance. Nor does it move, lose or add any other part.
@@ -42,7 +40,9 @@
 - A lone CR is reported ahead of any other mistake in the file. The message names the first line that has one, counting by LFs.
 - So that a float's rounding can't hide an error, a number is at most 1,000,000 m or rad, and a tolerance at least 1e-9 m and 1e-9 rad. Parts nest at most 1,000 deep, counting the vehicle. An edit whose result would break a limit is refused.
 - A run's measurements are written in the order that `list` gives their rewritten parts, except that each is preceded by those that it waits for. New overrides are added in that order.
-- A carrier's lines keep their units, even if they come from an assembly. A swing writes a position only if it changes it.
+- A carrier's lines keep their units, even if they come from an assembly. A swing writes a position only if it changes it, so it doesn't pin one that it leaves alone.
+- A `limit` has a tolerance's least value, so zero is a mistake. `limit 1e-9 m 1e-9 rad` allows no figure but `0.000`.
+- If a lone block ever can't both match `calibrate` and be repeatable, it's repeatable.
 - If applying a run again would change a line, its numbers are rounded more finely in the first place. Each angle then suits the arm that the whole run gives its part, and a number that's just on the edge of counting as unchanged is changed. If floats are too coarse for that to help, the run is refused.
 - The name after `adjust` is looked up among all the parts, and not only the carriers. One that doesn't carry the measured part is a refusal.
 - `apply` reports a mistake in the description first, then one in the run, then the first block that's refused by itself, and then all the rings and pairs together. `--report` lifts only the limit. A message calls the file `-` "standard input".
