@@ -1,12 +1,12 @@
 # Notes
 
 ## Open questions about the spec
-None.
+- Should a reset delete the comments on the lines that it takes out? The ticket doesn't mention them, and rule 5 says that no comment is lost. So for now they stay in the part's override, which stays to hold them, even if they're about the void calibration.
 
 ## Rules that must always hold
 1. Giving a part a new parent doesn't move or turn it on the vehicle by more than the tolerance. Nor does it move, lose or add any other part.
 2. A part is never placed under itself or its own descendant.
-3. Calibrating or moving a part never changes the text of an assembly's definition.
+3. Calibrating, resetting or moving a part never changes the text of an assembly's definition.
 4. After a calibration the part is where it was measured, and only the part that's rewritten has moved, with what's mounted on it. That's the measured part, unless a run's `adjust` names one that carries it.
 5. No comment is lost or parted from its line or part, and a number that didn't have to change is spelled as it was.
 6. A position means the same whichever units and rotation notation it's written in. A missing unit or an ambiguous name is refused, and never guessed.
@@ -15,6 +15,9 @@ None.
 9. A run is applied whole or not at all: in the printed description, every one of its measurements holds within the tolerance.
 10. Every part that a run doesn't rewrite sits on its parent exactly as before.
 11. Reordering a run's blocks never changes what's printed on standard output, and applying a run to its own result changes nothing.
+12. After a reset, the part sits on its parent exactly as its assembly has it, and follows any later change to that.
+13. A reset loses and adds no part, and every other part sits on its parent exactly as before.
+14. Resetting a part twice is the same as resetting it once.
 
 ## Other rules
 - The file format is the program's own, which README.md describes. The tolerance is stated on its `tolerance` line, and without one is 0.01 mm and 0.001 deg.
@@ -47,3 +50,7 @@ None.
 - The name after `adjust` is looked up among all the parts, and not only the carriers. One that doesn't carry the measured part is a refusal.
 - `apply` reports a mistake in the description first, then one in the run, then the first block that's refused by itself, and then all the rings and pairs together. `--report` lifts only the limit. A message calls the file `-` "standard input".
 - The report compares the description with the one that would be printed. A half rounds up, and the limit itself isn't rounded.
+- A reset takes lines out of the vehicle's block alone. An override that's written inside an assembly is part of what the part goes back to.
+- A part that was moved out of an instance is declared in the vehicle's block, so it can't be reset. What it still has from the assembly can.
+- The comment on a line that a reset takes out stays in the line's place, at its indent. The comment lines above it and those that it's wrapped onto stay as they are. A blank line is added wherever a comment would otherwise pass to another line or part.
+- A reset removes an override that it leaves empty or blank, unless it has a comment in it, on it or directly above it. The end of another line's wrapped comment doesn't count. With no line to take out, even an empty override stays.
