@@ -67,6 +67,14 @@ fn Layout.skip_wrapped_comment(self, block: Block, at: Size) -> Size {
   end
 }
 
+// Returns where the comments directly above the item at `at` start, leaving out any that finish
+// another line's.
+fn Layout.start_of_comments(self, block: Block, at: Size) -> Size {
+  var start = at
+  while is_comment_at(block, start - 1) { start -= 1 }
+  @skip_wrapped_comment(block, start)
+}
+
 fn find_statement(block: Block, keyword: Str) -> Size? {
   block.items.find_where(item => item is :line(line) and line.word(0) == keyword)
 }
@@ -174,13 +182,60 @@ pub fn Layout.set_statement(self, edit block: Block, statement: Line) {
   block.items.insert(@skip_wrapped_comment(block, after_position else 0), :line(line))
 }
 
+// Returns whether a statement or a part comes next from `at`, with only comment lines before it.
+fn leads_to_code(block: Block, at: Size) -> Bool {
+  var next = at
+  while is_comment_at(block, next) { next += 1 }
+  next < block.items.size and not is_blank_at(block, next)
+}
+
+// Takes out a statement, or an override that says nothing. A statement's comments stay behind.
+fn Layout.take_out(self, edit block: Block, at: Size) {
+  start = @start_of_comments(block, at)
+  var end = @skip_wrapped_comment(block, at + 1)
+  if block.items[at] is :line(line) and line.comment() is not none {
+    block.items[at] = :line(Line(line.indent + line.tail.trim_start()))
+  } else {
+    _ = block.items.remove(at)
+    end -= 1
+    close_gap(edit block, at)
+  }
+
+  // Blank lines keep a comment from passing to the line above, or to the code below.
+  if is_comment_at(block, start) and @skip_wrapped_comment(block, start) > start {
+    block.items.insert(start, :line(Line(@line_break)))
+    end += 1
+  }
+
+  if leads_to_code(block, end) and @start_of_comments(block, end) < end {
+    block.items.insert(end, :line(Line(@line_break)))
+  }
+}
+
+pub fn is_pose_line(item: Item) -> Bool {
+  item is :line(line) and line.word(0) is some("position" | "rotation")
+}
+
+// Takes the position and the rotation out of the block that `names` leads to, which has to be
+// there, and drops each override on the way that's left empty.
+pub fn Layout.clear_pose(self, edit block: Block, names: [Text]) {
+  [name, ..] = names else {
+    // The last goes first, so that no blank line is added above a line that's about to go.
+    while block.items.find_last_where(is_pose_line) is some(at) { @take_out(edit block, at) }
+    return
+  }
+
+  at = find_child(block, name) else panic("the part has a block")
+  :block(inner) = edit block.items[at] else panic("a child is a block")
+  @clear_pose(edit inner, names[1..])
+  if says_nothing(inner) and @start_of_comments(block, at) == at { @take_out(edit block, at) }
+}
+
 // Takes a child out of the block. One that comes from an assembly leaves an `omit` line in its
 // place.
 fn Layout.cut_child(self, edit block: Block, name: Str) -> Clipping {
   at = @find_or_override(edit block, name)
-  var start = at
-  while is_comment_at(block, start - 1) { start -= 1 }
-  start = @skip_wrapped_comment(block, start)
+  start = @start_of_comments(block, at)
   end = @skip_wrapped_comment(block, at + 1)
 
   omission = @line_for(block, "omit {name}")

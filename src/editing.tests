@@ -124,3 +124,61 @@ test "a comment that lines up with a part is that part's, however unevenly they'
   expect moved(before, "b", "c")
     == "vehicle v \{\n m a \{\n } # end\n m c \{\n  # about b\n  m b \{\n  }\n }\n}"
 }
+
+// Clears the pose of a/b, in an instance that has just these lines. Here [ and ] stand for braces,
+// and each | is a line break, so that blank lines and indents are as they're written.
+fn cleared(lines: Str) -> Text {
+  (start, end) = ("vehicle v \{\n m a uses p \{\n", " }\n}")
+  source = start + lines.replace("[", "\{").replace("]", "}").replace("|", "\n") + end
+  text = edited(source, "", (layout, edit vehicle) => layout.clear_pose(edit vehicle, ["a", "b"]))
+  text.trim_prefix(start).trim_suffix(end).replace("\{", "[").replace("}", "]").replace("\n", "|")
+}
+
+test "clearing a pose drops an empty override, and closes up the blank lines" {
+  (before, after) = each(
+    ("override b [|position 1|rotation 2|]|", ""),
+    ("override b [||rotation 2|||position 1||]||omit c|", "omit c|"),
+    ("position 0||override b [|position 1|]|", "position 0|"),
+    ("position 0||override b [|position 1|]||omit c|", "position 0||omit c|"),
+    ("override b [|position 1||rotation 2||omit c|]|", "override b [|omit c|]|"),
+    ("override b [|omit c||rotation 2|position 1|]|", "override b [|omit c|]|"),
+    ("override b [|position 1|override c [|]|]|", "override b [|override c [|]|]|"),
+  )
+
+  expect cleared(before) == after
+}
+
+test "clearing a pose leaves its comments in the override" {
+  (before, after) = each(
+    ("override b [|  position 1  # x |]|", "override b [|  # x |]|"),
+    ("override b [|# x|position 1|rotation 2 # y|]|", "override b [|# x|# y|]|"),
+    ("override b [|position 1 # x,|    # y|]|", "override b [|# x,|    # y|]|"),
+    ("override b [ # x|position 1|]|", "override b [ # x|]|"),
+    ("override b [|position 1|] # x|", "override b [|] # x|"),
+    ("# x|override b [|position 1|]|omit c|", "# x|override b [|]|omit c|"),
+  )
+
+  expect cleared(before) == after
+}
+
+test "another line's wrapped comment doesn't keep a cleared override" {
+  expect cleared("position 0 # x,|    # y|override b [|position 1|]|omit c|")
+    == "position 0 # x,|    # y|omit c|"
+}
+
+test "clearing a pose passes no comment to another line or part" {
+  (before, after) = each(
+    ("position 1 # x|rotation 2|m c [|]|", "# x||m c [|]|"),
+    ("position 1 # x|rotation 2 # y|omit c|", "# x|# y||omit c|"),
+    ("# x|position 1|# about c|m c [|]|", "# x||# about c|m c [|]|"),
+    ("position 1 # x,|    # y|m c [|]|", "# x,|    # y||m c [|]|"),
+    ("position 1 # x||m c [|]|", "# x||m c [|]|"),
+    ("position 1|# about c|m c [|]|", "# about c|m c [|]|"),
+    // These are unevenly indented, which changes what counts as a wrapped comment.
+    ("m c [|] # c|  position 1 # x|", "m c [|] # c||  # x|"),
+    ("omit d # d|position 1|  # about c|m c [|]|", "omit d # d||  # about c|m c [|]|"),
+    ("omit d # d,|  # gone|position 1|  m c [|  ]|", "omit d # d,|  # gone||  m c [|  ]|"),
+  )
+
+  expect cleared("override b [|{before}]|") == "override b [|{after}]|"
+}
