@@ -13,6 +13,7 @@ import ./position { Position }
 import ./refusal { Refusal, RefusedLine, Unreadable }
 import ./reparenting { move_part }
 import ./report
+import ./resetting { reset }
 import ./rig { LookupError, Rig }
 import ./rotation { Form, Rotation }
 import ./runs { Run }
@@ -26,6 +27,7 @@ type Command =
   | move(file: cli.FileOrDash, part: Text, Move)             // print the file with a new parent
   | calibrate(file: cli.FileOrDash, part: Text, Calibrate)   // print the file with a measured pose
   | apply(file: cli.FileOrDash, run: cli.FileOrDash, Apply)  // print the file with a run's poses
+  | reset(file: cli.FileOrDash, part: Text)                  // print the file with a part as drawn
 
 data Locate {
   relative_to: Text?,     // measure from this part, and not from the vehicle
@@ -119,6 +121,8 @@ fn run_calibrate(rig: Rig, part: Str, options: Calibrate) -> Text {
   calibrate(rig, rig.find(part), measurement)
 }
 
+fn run_reset(rig: Rig, part: Str) -> Text { reset(rig, rig.find(part)) }
+
 fn at_line(line_number: Int, message: Str) -> Text { "line {line_number}: {message}" }
 
 fn mistake_in(file: cli.FileOrDash, mistake: Mistake) -> InFile {
@@ -165,6 +169,7 @@ fn run(command: Command) -> Text {
     :move(file, part, options) => run_move(read_rig(file), part, options)
     :calibrate(file, part, options) => run_calibrate(read_rig(file), part, options)
     :apply(file, run_file, options) => run_apply(file, run_file, options)
+    :reset(file, part) => run_reset(read_rig(file), part)
   }
 }
 

@@ -82,6 +82,7 @@ test "every command refuses a lone CR, ahead of any other mistake in the file" w
     "locate cr.rig top",
     "move cr.rig top --under van",
     `calibrate cr.rig top --position "0 0 0 m"`,
+    "reset cr.rig top",
   ]
 
   with_tool(() => {
@@ -280,5 +281,107 @@ test "a run that's over its limit is reported, but not applied" with scenarios {
       == error(1, "jan.run: line 7: {over}: van/left/plate 0.419 mm 2.000 deg")
     twice = apply_to_pods(blocks + blocks)
     expect twice.exit_code == 1 and run_command("apply pods.rig jan.run --report") == twice
+  })
+}
+
+// Returns the lines as they're written at the end of a pod, after a blank line.
+fn in_pod(override: Str) -> Text {
+  if override.is_empty() { return "" }
+  "\n" + override.lines().map(line => if line.is_empty() { "\n" } else { "    {line}\n" }).join("")
+}
+
+fn two_pods(left: Str, right: Str = "") -> Text {
+  """
+    assembly pod \{
+      bracket plate \{
+        position 0 0 12.0 mm
+
+        scanner laser \{
+          position 0.00 0.00 1.50 in  # from the data sheet
+          rotation rpy 0.0 0.0 180.0 deg
+        }
+
+        camera eye \{
+          position 30 0 0 mm
+        }
+      }
+    }
+
+    vehicle van \{
+      mount left uses pod \{
+        position 1600 550.0 1850 mm  # taped
+        rotation rpy 0 0 90 deg
+    {in_pod(left)}  }
+
+      mount right uses pod \{
+        position 160 -55 185 cm
+    {in_pod(right)}  }
+    }
+
+    """
+}
+
+// Returns an override of the plate, with blank lines between the paragraphs.
+fn plate_with(paragraphs: [Str]) -> Text {
+  indented = paragraphs.map(short => source_of(short).lines().map(line => "  {line}\n").join(""))
+  "override plate \{\n{indented.join("\n")}}"
+}
+
+const calibrated_laser: Str =
+  "override laser [ position 0.008 -0.058 1.512 in; rotation rpy 0.05 -0.12 179.8 deg ]"
+
+const shifted: Str = "position 0.4 0 12.3 mm"
+const tag: Str = "target tag [ position 0 20 0 mm ]"
+
+fn reset_in(source: Str, part: Str) -> CommandResult {
+  write_file("van.rig", source)
+  run_command("reset van.rig {part}")
+}
+
+test "reset removes the overrides that it leaves empty, in one instance" with scenarios {
+  plate = plate_with([calibrated_laser])
+  with_tool(() => {
+    expect reset_in(two_pods(plate, plate), "left/plate/laser")
+      == CommandResult { stdout: two_pods("", plate) }
+    expect reset_in(two_pods(plate_with([shifted, calibrated_laser])), "left/plate/laser")
+      == CommandResult { stdout: two_pods(plate_with([shifted])) }
+  })
+}
+
+test "reset keeps an override's omissions, added parts and inner overrides" with scenarios {
+  plate = plate_with(["{shifted}; rotation rpy 0 0 0.2 deg; omit eye", calibrated_laser, tag])
+  stdout = two_pods(plate_with(["omit eye", calibrated_laser, tag]))
+  with_tool(() => {
+    expect reset_in(two_pods(plate), "left/plate") == CommandResult { stdout }
+  })
+}
+
+test "reset reads standard input, and keeps CR LF" with scenarios {
+  input = two_pods("", plate_with(["rotation rpy 0 0 0.2 deg"])).replace("\n", "\r\n")
+  stdout = two_pods("").replace("\n", "\r\n")
+  with_tool(() => {
+    expect run_command("reset - van/right/plate", input: input) == CommandResult { stdout }
+  })
+}
+
+test "reset prints the file unchanged if the part has no line to take out" with scenarios {
+  source = two_pods(plate_with([calibrated_laser]))
+  with_tool(() => {
+    expect reset_in(source, "left/plate") == CommandResult { stdout: source }
+  })
+}
+
+test "reset refuses a part with no assembly, and a name or a file that's wrong" with scenarios {
+  source = two_pods(plate_with([calibrated_laser]))
+  no_pose = error(1, "only a part that comes from an assembly has a pose to go back to")
+  with_tool(() => {
+    expect reset_in(source, "left") == no_pose
+    expect reset_in(source, "van") == no_pose
+    expect reset_in(two_pods(plate_with([shifted, tag])), "tag") == no_pose
+    expect reset_in(source, "laser")
+      == error(1, `"laser" names 2 parts: van/left/plate/laser, van/right/plate/laser`)
+    expect reset_in(source, "radar") == error(1, `there's no part named "radar"`)
+    expect reset_in("}", "laser") == error(2, "line 1: this } closes nothing")
+    expect run_command("reset x laser") == error(2, `"x": no such file or folder`)
   })
 }

@@ -6,6 +6,7 @@ pub table Refusal  | message: Str {
   name_taken       | "the new parent already has a part of that name: choose another with --as"
   reference_moves  | "a part can't be measured from itself, or from a part that moves with it"
   not_a_carrier    | "only the measured part, or one that carries it, can be adjusted"
+  no_assembly      | "only a part that comes from an assembly has a pose to go back to"
   out_of_tolerance | "the result can't be worked out to within the tolerance"
 }
 
