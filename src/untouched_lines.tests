@@ -5,7 +5,7 @@ import ./drawn_rigs { wrap_mark }
 import ./header { PartPath }
 
 // A line that isn't blank.
-data Row {
+pub data Row {
   owner: PartPath,  // The part that it opens, closes or is in. For a comment, see `rows_of`.
   subject: Text,    // Such as "open", "position", "omit a", "above open" or "comment".
   indent: Text,
@@ -17,7 +17,7 @@ data Row {
 }
 
 // A comment that's directly above a header or a statement is about that, and has the same owner.
-fn rows_of(text: Str) -> List<Row> {
+pub fn rows_of(text: Str) -> List<Row> {
   var rows = List<Row>(), open = List<Row>(), blanks = 0
   for line in text.lines() {
     if line.is_blank() {
@@ -109,7 +109,7 @@ fn Edit.survivors(self, rows: [Row]) -> List<Row> {
   others + own
 }
 
-fn Row.shown(self) -> Text { "{@owner.join("/")}, {@subject}: {@indent}{@code}{@tail}" }
+pub fn Row.shown(self) -> Text { "{@owner.join("/")}, {@subject}: {@indent}{@code}{@tail}" }
 
 test "an edit leaves other lines as they were, and each comment with its line or part" (seed: u64) {
   each_edit(seed, (model, before, made, _) => {

@@ -20,6 +20,7 @@ test "$("$PROGRAM" list wide.rig | wc -l)" -eq 60001
   END { exit !is_right }'
 "$PROGRAM" calibrate wide.rig m9/plate --relative-to van --position '1 2 3 m' > calibrated.rig
 "$PROGRAM" locate calibrated.rig m9/plate/laser | grep -qx 'position 1 2 3.0254 m'
+"$PROGRAM" reset calibrated.rig m9/plate | cmp - wide.rig
 
 # Each pod is measured from the next, which the run also moves.
 awk 'BEGIN {
@@ -51,6 +52,18 @@ awk 'BEGIN {
 }' > deep.run
 
 test "$("$PROGRAM" apply deep.rig deep.run | grep -cx 'position 0 0 2 m')" -eq 999
+
+# Calibrating the deepest part of an instance writes 998 overrides, and a reset removes them all.
+awk 'BEGIN {
+  print "assembly arm {"
+  for (i = 2; i < 1000; i++) print "link p" i " {\nposition 0 0 1 m"
+  for (i = 1; i < 1000; i++) print "}"
+  print "vehicle van {\nmount p1 uses arm {\n}\n}"
+}' > arm.rig
+
+"$PROGRAM" calibrate arm.rig p999 --position '0 0 2 m' > calibrated.rig
+test "$(grep -c override calibrated.rig)" -eq 998
+"$PROGRAM" reset calibrated.rig p999 | cmp - arm.rig
 
 # Far past the limit on nesting, a file is refused before it can overflow the stack.
 expect_too_deep() {
