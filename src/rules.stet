@@ -1,6 +1,7 @@
 // What an edit promises, for claims to use. These are written apart from the checks that run, and
 // call none of them, so that a check can't be weakened without a proof failing.
 import ./geometry { Pose, Tolerance, Turn, Vector, angle_between }
+import ./outline { Block }
 import ./placement { Placed }
 import ./rig { Rig }
 import ./header { PartPath }
@@ -41,6 +42,27 @@ pub spec fn leaves_others_alone(before: Rig, after: Rig, rewritten: [PartPath]) 
     after.parts.get(path) is some(now)
       and now.part.kind == was.part.kind
       and if not rewritten.has(path) { now.part.local_pose() == was.part.local_pose() }
+  }
+}
+
+// The block that `names` leads to, or none if the part there has no block inside this one.
+spec fn block_at(block: Block, names: [Text]) -> Block? {
+  if names.is_empty() { return block }
+  at = try block.items.find_where(item => item is :block(inner) and inner.open.word(1) == names[0])
+  :block(inner) = block.items[at] else return none
+  block_at(inner, names[1..])
+}
+
+// The part is the vehicle, or has a block of its own in the vehicle's that isn't an override.
+pub spec fn is_declared(vehicle: Block, names: [Text]) -> Bool {
+  block_at(vehicle, names) is some(block) and block.open.word(0) != "override"
+}
+
+// The vehicle's block doesn't declare the part, and gives it neither a position nor a rotation.
+pub spec fn is_left_to_assembly(vehicle: Block, names: [Text]) -> Bool {
+  block = block_at(vehicle, names) else return true
+  block.open.word(0) == "override" and every item in block.items {
+    if item is :line(line) { line.word(0) != "position" and line.word(0) != "rotation" }
   }
 }
 
