@@ -1,6 +1,6 @@
 // The top level of a file: its tolerance, its assemblies and its one vehicle.
 import ./geometry { Tolerance, default_tolerance }
-import ./lines { Line, Mistake, check_line_breaks, has_lone_cr }
+import ./lines { Line, Mistake, check_line_breaks, has_lone_cr, has_unicode_break }
 import ./numbers { Reader }
 import ./outline { Block, Cursor }
 
@@ -17,7 +17,7 @@ pub type Description {
   pub readonly assemblies: List<Section>,
   pub readonly vehicle: Section,
 }
-  claim not has_lone_cr(@source.bytes)
+  claim not has_lone_cr(@source.bytes) and not has_unicode_break(@source.bytes)
   claim @vehicle.is_read_from(@source.bytes)
   claim every assembly in @assemblies {
     assembly.is_read_from(@source.bytes)
@@ -63,6 +63,10 @@ pub fn Description.read(source: Str) -> Description {
   claim if succeeds { result.source == source }
   claim if has_lone_cr(source.bytes) {
     fails Mistake(mistake) and mistake.is_at_first_lone_cr(source.bytes)
+  }
+
+  claim if has_unicode_break(source.bytes) and not has_lone_cr(source.bytes) {
+    fails Mistake(mistake) and mistake.is_at_first_unicode_break(source.bytes)
   }
 
   check_line_breaks(source)

@@ -34,6 +34,25 @@ pub spec fn Mistake.is_at_first_lone_cr(self, source: [u8]) -> Bool {
   }
 }
 
+// U+0085, U+2028 or U+2029 starts at `at`, in UTF-8.
+spec fn is_unicode_break(source: [u8], at: Int) -> Bool {
+  (first, second, third) = (source.get(at), source.get(at + 1), source.get(at + 2))
+  (first == 0xc2 and second == 0x85)
+    or (first == 0xe2 and second == 0x80 and (third == 0xa8 or third == 0xa9))
+}
+
+pub spec fn has_unicode_break(source: [u8]) -> Bool {
+  any at in 0..source.size { is_unicode_break(source, at) }
+}
+
+pub spec fn Mistake.is_at_first_unicode_break(self, source: [u8]) -> Bool {
+  any at in 0..source.size {
+    is_unicode_break(source, at)
+      and @line_number == source[..at].count(byte => byte == '\n') + 1
+      and every earlier in 0..at { not is_unicode_break(source, earlier) }
+  }
+}
+
 // An editor may show a CR with no LF as a line break, so what looks like a statement could be part
 // of a comment.
 pub fn check_line_breaks(source: [u8]) {

@@ -1,7 +1,7 @@
 // Reads a calibration run: its `measure` blocks and its `limit`.
 import ./description { read_tolerance }
 import ./geometry { Tolerance }
-import ./lines { Line, Mistake, check_line_breaks, has_lone_cr }
+import ./lines { Line, Mistake, check_line_breaks, has_lone_cr, has_unicode_break }
 import ./outline { Block, Cursor }
 import ./position { Position }
 import ./rotation { Rotation }
@@ -70,6 +70,10 @@ fn Measure.read(block: Block) -> Measure {
 pub fn Run.read(source: Str) -> Run {
   claim if has_lone_cr(source.bytes) {
     fails Mistake(mistake) and mistake.is_at_first_lone_cr(source.bytes)
+  }
+
+  claim if has_unicode_break(source.bytes) and not has_lone_cr(source.bytes) {
+    fails Mistake(mistake) and mistake.is_at_first_unicode_break(source.bytes)
   }
 
   check_line_breaks(source)
