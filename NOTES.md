@@ -11,7 +11,7 @@
 5. No comment is lost or parted from its line or part, and a number that didn't have to change is spelled as it was.
 6. A position means the same whichever units and rotation notation it's written in. A missing unit or an ambiguous name is refused, and never guessed.
 7. An edit that works out new angles never takes a line's middle angle out of its usual range, unless that's the only number on the line that changes. A number that changes for this reason had to change, as rule 5 means it.
-8. A description or a run with a lone CR is always refused.
+8. A description or a run with a lone CR, U+0085, U+2028 or U+2029 is always refused.
 9. A run is applied whole or not at all: in the printed description, every one of its measurements holds within the tolerance.
 10. Every part that a run doesn't rewrite sits on its parent exactly as before.
 11. Reordering a run's blocks never changes what's printed on standard output, and applying a run to its own result changes nothing.
@@ -40,7 +40,7 @@
 - Moving a part to the parent that it has, under the same name, prints the file unchanged. A move is refused if the new parent has another part of that name.
 - A quaternion or a matrix means the nearest rotation. Its length may be 0.01 from 1, or each of the matrix's numbers 0.01 from that rotation's. That's enough for numbers that are rounded to two places, but not always for those that are cut off there. If an edit turns the part, all such rounded numbers are brought up to the tolerance.
 - Names and kinds have ASCII letters, digits, `_`, `.` and `-`, and don't start with `-`. A file is UTF-8, and its byte-order mark and CR LF line breaks are kept.
-- A lone CR is reported ahead of any other mistake in the file. The message names the first line that has one, counting by LFs.
+- A lone CR is reported ahead of any other mistake in the file, and a Unicode line break comes next, even in a file that isn't UTF-8. The message names the first line that has one, counting by LFs, and that line's first such character.
 - So that a float's rounding can't hide an error, a number is at most 1,000,000 m or rad, and a tolerance at least 1e-9 m and 1e-9 rad. Parts nest at most 1,000 deep, counting the vehicle. An edit whose result would break a limit is refused.
 - A run's measurements are written in the order that `list` gives their rewritten parts, except that each is preceded by those that it waits for. New overrides are added in that order.
 - A carrier's lines keep their units, even if they come from an assembly. A swing writes a position only if it changes it, so it doesn't pin one that it leaves alone.

@@ -53,18 +53,42 @@ pub spec fn Mistake.is_at_first_unicode_break(self, source: [u8]) -> Bool {
   }
 }
 
-// An editor may show a CR with no LF as a line break, so what looks like a statement could be part
-// of a comment.
+fn bad_line_break(source: [u8], at: Size, what: Str) -> Mistake {
+  Mistake {
+    line_number: source[..at].count(byte => byte == '\n') + 1,
+    message: "there's {what}: a line has to end with LF or CR LF",
+  }
+}
+
+// Returns the name of the Unicode line break that `rest` starts with, if it does.
+fn unicode_break_name(rest: [u8]) -> Str? {
+  match rest {
+    [0xc2, 0x85, ..] => "U+0085"
+    [0xe2, 0x80, 0xa8, ..] => "U+2028"
+    [0xe2, 0x80, 0xa9, ..] => "U+2029"
+    else => none
+  }
+}
+
+// An editor may start a new line at a CR with no LF, or at a Unicode line break, so what looks like
+// a statement could be part of a comment.
 pub fn check_line_breaks(source: [u8]) {
-  claim fails == has_lone_cr(source)
-  claim if fails Mistake(mistake) { mistake.is_at_first_lone_cr(source) }
+  claim fails == (has_lone_cr(source) or has_unicode_break(source))
+  claim if fails Mistake(mistake) {
+    if has_lone_cr(source) {
+      mistake.is_at_first_lone_cr(source)
+    } else {
+      mistake.is_at_first_unicode_break(source)
+    }
+  }
 
   for at, byte in source {
-    if byte == '\r' and source.get(at + 1) != '\n' {
-      fail Mistake {
-        line_number: source[..at].count(earlier => earlier == '\n') + 1,
-        message: "there's a lone CR: a line has to end with LF or CR LF",
-      }
+    if byte == '\r' and source.get(at + 1) != '\n' { fail bad_line_break(source, at, "a lone CR") }
+  }
+
+  for at in 0..source.size {
+    if unicode_break_name(source[at..]) is some(name) {
+      fail bad_line_break(source, at, "a Unicode line break, {name}")
     }
   }
 }

@@ -78,7 +78,7 @@ const lost_output = 3
 fn read_file<T: Owned>(file: cli.FileOrDash, read: fn(Str) -> T fails Mistake) -> T {
   bytes = io.reader_or_stdin(file.path()).read_all()
   source = bytes.utf8() else {
-    check_line_breaks(bytes)  // A lone CR is reported ahead of any other mistake.
+    check_line_breaks(bytes)  // A bad line break is reported ahead of any other mistake.
     at = bytes.split('\n').list().find_where(line => line.utf8() is none)
       else panic("a line break never splits a character")
     fail Mistake { line_number: at + 1, message: "the text isn't UTF-8" }
