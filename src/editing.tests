@@ -46,7 +46,7 @@ test "an empty override is dropped, unless it has a comment" {
 fn moved(source: Str, from: Str, to: Str) -> Text {
   edited(source, "", (layout, edit vehicle) => {
     clipping = layout.cut(edit vehicle, split_path(from))
-    layout.paste(edit vehicle, split_path(to), clipping)
+    layout.paste(edit vehicle, split_path(to).filter(name => name != ""), clipping)
   })
 }
 
@@ -181,4 +181,71 @@ test "clearing a pose passes no comment to another line or part" {
   )
 
   expect cleared("override b [|{before}]|") == "override b [|{after}]|"
+}
+
+test "a comment that's wrapped with tabs doesn't keep a cleared override" {
+  expect cleared("    position 0 # x,|\t\t# y|    override b [|position 1|]|")
+    == "    position 0 # x,|\t\t# y|"
+}
+
+// Returns a vehicle with these lines, which are written as for `cleared`.
+fn vehicle_with(lines: Str) -> Text {
+  "vehicle v [|{lines}|]".replace("[", "\{").replace("]", "}").replace("|", "\n")
+}
+
+test "a moved comment is re-indented to stay with its line or part" {
+  (before, after) = each(
+    (
+      "  m b [|      m s [|        position 1  # taped|     # From the data sheet.|        rotation 2|      ]|  ]",
+      "  m b [|  ]||  m s [|    position 1  # taped|    # From the data sheet.|    rotation 2|  ]",
+    ),
+    (
+      "m b [|    m s [|      position 1  # taped,|   # not surveyed|  rotation 2|    ]|]",
+      "m b [|]||m s [|  position 1  # taped,|   # not surveyed|  rotation 2|]",
+    ),
+    (
+      "m b [|    m s [|      position 1  # taped,|    # not surveyed|  rotation 2|    ]|]",
+      "m b [|]||m s [|  position 1  # taped,|    # not surveyed|  rotation 2|]",
+    ),
+    (
+      "    m b [|      m s [|      ]  # last,|   # for now|  omit c|    ]",
+      "    m b [|  omit c|    ]||    m s [|    ]  # last,|      # for now",
+    ),
+  )
+
+  expect moved(vehicle_with(before), "b/s", "") == vehicle_with(after)
+}
+
+test "a moved part's comment doesn't become the end of its new parent's" {
+  expect moved(vehicle_with("  m b [  # steel|  ]||      # on loan|  m s [|  ]"), "s", "b")
+    == vehicle_with("  m b [  # steel|    # on loan|    m s [|    ]|  ]")
+}
+
+test "a moved line is indented by its columns, whether it has tabs or spaces" {
+  before = "\tm b [|        # on loan|\t\tm s [|            position 1|\t\t]|\t]"
+  expect moved(vehicle_with(before), "b/s", "")
+    == vehicle_with("\tm b [|\t]||\t# on loan|\tm s [|\t    position 1|\t]")
+}
+
+test "the comments on either side of a part that leaves pass to nothing else" {
+  (before, after) = each(
+    (
+      "omit d # d|m s [|]|    # about c|    m c [|    ]|m e [|]",
+      "omit d # d|    # about c|    m c [|    ]|m e [|]",
+    ),
+    ("omit d # d|m s [|]|  # about c|m c [|]", "omit d # d||  # about c|m c [|]"),
+    ("omit d # d,|  # gone|m s [|]|  m c [|  ]", "omit d # d,|  # gone||  m c [|  ]"),
+    ("omit d # d|  # loose||  m s [|  ]|m c [|]", "omit d # d||  # loose||m c [|]"),
+  )
+
+  expect moved(vehicle_with("m b [|{before}|]"), "b/s", "")
+    == vehicle_with("m b [|{after}|]||m s [|]")
+}
+
+test "a new line isn't indented so far that it takes the end of the comment above" {
+  lines = "m a uses p [|    position 1 # x,|   # y|  override b [|  ]|]"
+  expect with_statement(vehicle_with(lines), "a", "rotation 2")
+    == vehicle_with(lines.replace("# y|", "# y|  rotation 2|"))
+  expect moved(vehicle_with(lines), "a/b", "")
+    == vehicle_with("m a uses p [|    position 1 # x,|   # y|  omit b|]||override b [|]")
 }

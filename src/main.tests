@@ -415,3 +415,58 @@ test "reset refuses a part with no assembly, and a name or a file that's wrong" 
     expect run_command("reset x laser") == error(2, `"x": no such file or folder`)
   })
 }
+
+// In these descriptions, [ and ] stand for braces, and each > for a tab.
+fn tabbed(text: Str) -> Text {
+  text.replace("[", "\{").replace("]", "}").replace(">", "\t") + "\n"
+}
+
+test "a comment that's wrapped with tabs stays whole above a line with spaces" with scenarios {
+  input = tabbed("""
+    vehicle van [
+      mount roof [
+        position 1200 0 1850 mm     # taped before the rack went on,
+    >>>># so this is 5 mm too low
+        scanner laser [
+        ]
+      ]
+    ]
+    """)
+
+  moved = tabbed("""
+    vehicle van [
+      mount roof [
+        position 1200 0 1850 mm     # taped before the rack went on,
+    >>>># so this is 5 mm too low
+      ]
+
+      scanner laser [
+        position 1.2 0 1.85 m
+      ]
+    ]
+    """)
+
+  with_tool(() => {
+    expect run_command("move - laser --under van", input: input) == CommandResult { stdout: moved }
+    expect run_command(`calibrate - roof --rotation "rpy 0 0 1 deg"`, input: input)
+      == CommandResult { stdout: input.replace("low\n", "low\n    rotation rpy 0 0 1 deg\n") }
+  })
+}
+
+test "a comment with spaces that lines up with a part with tabs is that part's" with scenarios {
+  input = tabbed("""
+    vehicle van [
+    >mount roof [
+    >>position 1200 0 1850 mm  # taped
+            # On loan until March.
+    >>scanner laser [
+    >>]
+    >]
+    ]
+    """)
+
+  with_tool(() => {
+    expect run_command(`calibrate - roof --rotation "rpy 0 0 1 deg"`, input: input)
+      == CommandResult { stdout: input.replace("taped\n", "taped\n\t\trotation rpy 0 0 1 deg\n") }
+  })
+}
