@@ -104,7 +104,10 @@ fn try_calibration(edit rng: Rng, rig: Rig, model: DrawnRig, path: PartPath) -> 
 // Calls `check` with the first description, and with the rig before and after each edit.
 pub fn each_edit(seed: u64, check: fn(DrawnRig, Rig, Edit, Rig)) {
   var rng = random.new(seed)
-  var model = draw_rig(edit rng)
+  each_edit_of(draw_rig(edit rng), edit rng, check)
+}
+
+pub fn each_edit_of(take model: DrawnRig, edit rng: Rng, check: fn(DrawnRig, Rig, Edit, Rig)) {
   var rig = Rig.read(model.source())
   for _ in 0..8 {
     part = pick(edit rng, model.parts[1..]).path

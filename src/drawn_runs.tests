@@ -15,7 +15,7 @@ import ./rig { Rig }
 import ./runs { Run }
 import ./steps { Step }
 
-data DrawnBlock {
+pub data DrawnBlock {
   part: PartPath,
   reference: PartPath,
   adjusted: PartPath,
@@ -68,7 +68,7 @@ fn conflicting_lines(blocks: [DrawnBlock]) -> List<Int> {
     .map(at => at * block_lines + 1)
 }
 
-fn draw_fair_run(edit rng: Rng, model: DrawnRig) -> List<DrawnBlock> {
+pub fn draw_fair_run(edit rng: Rng, model: DrawnRig) -> List<DrawnBlock> {
   var blocks = List<DrawnBlock>()
   for _ in 0..10 {
     block = draw_block(edit rng, model)
@@ -78,7 +78,7 @@ fn draw_fair_run(edit rng: Rng, model: DrawnRig) -> List<DrawnBlock> {
   blocks
 }
 
-fn applied(rig: Rig, blocks: [DrawnBlock]) -> Rig {
+pub fn applied(rig: Rig, blocks: [DrawnBlock]) -> Rig {
   run = Run.read(blocks.map(block => block.text()).join(""))
   apply(rig, run.measures.map(measure => Step(rig, measure)))
 }
