@@ -8,6 +8,24 @@ pub type Layout { indent_step: Text, line_break: Text }
 // A part's block, with the comments that are directly above it and the rest of the one on its }.
 pub data Clipping { above: List<Item>, block: Block, below: List<Item> }
 
+const tab_width = 4
+
+// A file doesn't say how wide its tabs are, so each is taken to go to the next multiple of four.
+fn columns(indent: Str) -> Int {
+  var count = 0
+  for byte in indent.bytes {
+    count += if byte == '\t' { tab_width - count % tab_width } else { 1 }
+  }
+
+  count
+}
+
+// Returns what `indent` has beyond `outer`, or none if it's less far in.
+fn indent_beyond(indent: Str, outer: Str) -> Text? {
+  if indent.strip_prefix(outer) is some(rest) { return rest }
+  " ".repeat(try Size.of(columns(indent) - columns(outer)))
+}
+
 fn first_indent(items: [Item]) -> Str? {
   for item in items {
     match item {
@@ -20,8 +38,9 @@ fn first_indent(items: [Item]) -> Str? {
 }
 
 pub fn Layout.of(vehicle: Block) -> Layout {
+  first: Text = first_indent(vehicle.items) else "{vehicle.open.indent}  "
   Layout {
-    indent_step: first_indent(vehicle.items)?.trim_prefix(vehicle.open.indent) else "  ",
+    indent_step: indent_beyond(first, vehicle.open.indent) else first,
     line_break: if vehicle.open.tail.ends_with("\r\n") { "\r\n" } else { "\n" },
   }
 }
@@ -60,7 +79,7 @@ fn Layout.skip_wrapped_comment(self, block: Block, at: Size) -> Size {
   var end = at
   while block.items.get(end) is some(:line(line))
       and line.is_comment()
-      and line.indent.size > code_indent.size {
+      and columns(line.indent) > columns(code_indent) {
     end += 1
   }
 
@@ -269,7 +288,7 @@ pub fn Layout.cut(self, edit vehicle: Block, names: [Text]) -> Clipping {
 fn reindent_line(edit line: Line, from: Str, to: Str) {
   claim line.words == (old line).words and line.tail == (old line).tail
 
-  if not line.is_blank() and line.indent.strip_prefix(from) is some(rest) {
+  if not line.is_blank() and indent_beyond(line.indent, from) is some(rest) {
     line.indent = "{to}{rest}"
   }
 }
