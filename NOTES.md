@@ -36,6 +36,7 @@
 - A part can't be calibrated relative to itself or its descendant. The vehicle can't be moved or calibrated, and neither it nor an assembly has a position or a rotation.
 - Comment lines directly above a part move with it, unless they finish another line's comment. Those above a blank line stay, and so do those in an assembly.
 - A wrapped comment stays with its line. With no statement or part below it in its block, it has to be further in than the block's first. In a block that has none, that's the header's indent plus the step that the vehicle's first part is in by.
+- A new line is indented as its block's first statement or part is. If that would take the end off a wrapped comment above it, it's indented as the code below it is, or as the override that it replaces was.
 - A moved part goes last in its new parent, indented to fit, except for any line that's less far in than its header. An override that's left empty or blank is removed, unless it has a comment in it, on it or directly above it.
 - Moving a part to the parent that it has, under the same name, prints the file unchanged. A move is refused if the new parent has another part of that name.
 - A quaternion or a matrix means the nearest rotation. Its length may be 0.01 from 1, or each of the matrix's numbers 0.01 from that rotation's. That's enough for numbers that are rounded to two places, but not always for those that are cut off there. If an edit turns the part, all such rounded numbers are brought up to the tolerance.

@@ -49,8 +49,9 @@ fn Layout.inner_indent(self, block: Block) -> Text {
   if first_indent(block.items) is some(indent) { indent } else { block.open.indent + @indent_step }
 }
 
-fn Layout.line_for(self, block: Block, code: Str) -> Line {
-  Line("{@inner_indent(block)}{code}{@line_break}")
+// Returns the indent of the code that comes next from `at`, or else the block's usual one.
+fn Layout.code_indent(self, block: Block, at: Size) -> Text {
+  first_indent(block.items[at..]) else @inner_indent(block)
 }
 
 fn is_blank_at(block: Block, at: Int) -> Bool {
@@ -75,11 +76,11 @@ fn line_above(block: Block, at: Size) -> read Line {
 // them.
 fn Layout.skip_wrapped_comment(self, block: Block, at: Size) -> Size {
   if line_above(block, at).comment() is none { return at }
-  code_indent: Text = first_indent(block.items[at..]) else @inner_indent(block)
+  code_columns = columns(@code_indent(block, at))
   var end = at
   while block.items.get(end) is some(:line(line))
       and line.is_comment()
-      and columns(line.indent) > columns(code_indent) {
+      and columns(line.indent) > code_columns {
     end += 1
   }
 
@@ -92,6 +93,19 @@ fn Layout.start_of_comments(self, block: Block, at: Size) -> Size {
   var start = at
   while is_comment_at(block, start - 1) { start -= 1 }
   @skip_wrapped_comment(block, start)
+}
+
+// Returns a line to put in at `at`. It has the block's usual indent, unless a wrapped comment above
+// it needs to be further in than that.
+fn Layout.line_for(self, block: Block, at: Size, code: Str) -> Line {
+  var start = at
+  while is_comment_at(block, start - 1) or is_blank_at(block, start - 1) { start -= 1 }
+  usual = @inner_indent(block)
+  fits = block.items[start..@skip_wrapped_comment(block, start)].all(
+    item => item is :line(line) and columns(line.indent) > columns(usual)
+  )
+  indent = if fits { usual } else { @code_indent(block, at) }
+  Line("{indent}{code}{@line_break}")
 }
 
 fn find_statement(block: Block, keyword: Str) -> Size? {
@@ -130,8 +144,8 @@ fn close_gap(edit block: Block, at: Size) {
 // A child with no block here comes from an assembly, and is given an empty override.
 fn Layout.find_or_override(self, edit block: Block, name: Str) -> Size {
   if find_child(block, name) is some(at) { return at }
-  open = @line_for(block, "override {name} \{")
-  close = @line_for(block, "}")
+  open = @line_for(block, block.items.size, "override {name} \{")
+  close = @line_for(block, block.items.size, "}")
   @start_paragraph(edit block)
   block.items.push(:block(Block { open, items: [], close }))
   block.items.size - 1
@@ -196,9 +210,10 @@ pub fn Layout.set_statement(self, edit block: Block, statement: Line) {
     return
   }
 
-  line = Line { ..@line_for(block, ""), words: statement.words }
   after_position = find_statement(block, "position").map(at => at + 1)
-  block.items.insert(@skip_wrapped_comment(block, after_position else 0), :line(line))
+  at = @skip_wrapped_comment(block, after_position else 0)
+  line = Line { ..@line_for(block, at, ""), words: statement.words }
+  block.items.insert(at, :line(line))
 }
 
 // Returns whether a statement or a part comes next from `at`, with only comment lines before it.
@@ -257,7 +272,7 @@ fn Layout.cut_child(self, edit block: Block, name: Str) -> Clipping {
   start = @start_of_comments(block, at)
   end = @skip_wrapped_comment(block, at + 1)
 
-  omission = @line_for(block, "omit {name}")
+  omission = @line_for(block, start, "omit {name}")
   (above, below) = (copy block.items[start..at], copy block.items[at + 1..end])
   :block(inner) = block.items.remove(at) else panic("a child is a block")
   block.items.remove_range(start, end - 1)
