@@ -1,6 +1,7 @@
 # Notes
 
 ## Open questions about the spec
+- May an edit re-indent the end of a wrapped comment that it doesn't move? In an unevenly indented file, taking a part or a line out can leave that end no further in than the code that now comes next. Its indent has to stay, so for now it stays directly below its line, with a blank line before any code. It passes to nothing else, but a later edit won't know that it's wrapped.
 - Should a reset delete the comments on the lines that it takes out? The ticket doesn't mention them, and rule 5 says that no comment is lost. So for now they stay in the part's override, which stays to hold them, even if they're about the void calibration.
 
 ## Rules that must always hold
@@ -8,7 +9,7 @@
 2. A part is never placed under itself or its own descendant.
 3. Calibrating, resetting or moving a part never changes the text of an assembly's definition.
 4. After a calibration the part is where it was measured, and only the part that's rewritten has moved, with what's mounted on it. That's the measured part, unless a run's `adjust` names one that carries it.
-5. No comment is lost or parted from its line or part, and a number that didn't have to change is spelled as it was.
+5. No comment is lost or parted from its line or part, or passed to another, however the file is indented. A number that didn't have to change is spelled as it was.
 6. A position means the same whichever units and rotation notation it's written in. A missing unit or an ambiguous name is refused, and never guessed.
 7. An edit that works out new angles never takes a line's middle angle out of its usual range, unless that's the only number on the line that changes. A number that changes for this reason had to change, as rule 5 means it.
 8. A description or a run with a lone CR, U+0085, U+2028 or U+2029 is always refused.
@@ -38,6 +39,8 @@
 - A wrapped comment stays with its line. With no statement or part below it in its block, it has to be further in than the block's first. In a block that has none, that's the header's indent plus the step that the vehicle's first part is in by.
 - A new line is indented as its block's first statement or part is. If that would take the end off a wrapped comment above it, it's indented as the code below it is, or as the override that it replaces was.
 - A moved part goes last in its new parent, indented to fit, except for any line that's less far in than its header. An override that's left empty or blank is removed, unless it has a comment in it, on it or directly above it.
+- A moved comment that would become the end of the one above it is lined up with the code below it. The end of a wrapped one that would no longer be far enough in goes two spaces further in than that code.
+- Where a move or a reset would pass a comment that isn't moved to another line or part, a blank line is added.
 - Moving a part to the parent that it has, under the same name, prints the file unchanged. A move is refused if the new parent has another part of that name.
 - A quaternion or a matrix means the nearest rotation. Its length may be 0.01 from 1, or each of the matrix's numbers 0.01 from that rotation's. That's enough for numbers that are rounded to two places, but not always for those that are cut off there. If an edit turns the part, all such rounded numbers are brought up to the tolerance.
 - Names and kinds have ASCII letters, digits, `_`, `.` and `-`, and don't start with `-`. A file is UTF-8, and its byte-order mark and CR LF line breaks are kept.
@@ -53,5 +56,5 @@
 - The report compares the description with the one that would be printed. A half rounds up, and the limit itself isn't rounded.
 - A reset takes lines out of the vehicle's block alone. An override that's written inside an assembly is part of what the part goes back to.
 - A part that was moved out of an instance is declared in the vehicle's block, so it can't be reset. What it still has from the assembly can.
-- The comment on a line that a reset takes out stays in the line's place, at its indent. The comment lines above it and those that it's wrapped onto stay as they are. A blank line is added wherever a comment would otherwise pass to another line or part.
+- The comment on a line that a reset takes out stays in the line's place, at its indent. The comment lines above it and those that it's wrapped onto stay as they are.
 - A reset removes an override that it leaves empty or blank, unless it has a comment in it, on it or directly above it. The end of another line's wrapped comment doesn't count. With no line to take out, even an empty override stays.

@@ -1,4 +1,6 @@
 // Changes to a vehicle's blocks, laid out as the rest of the file is.
+part comments
+
 import ./lines { Line }
 import ./outline { Block, Item }
 
@@ -6,7 +8,14 @@ import ./outline { Block, Item }
 pub type Layout { indent_step: Text, line_break: Text }
 
 // A part's block, with the comments that are directly above it and the rest of the one on its }.
-pub data Clipping { above: List<Item>, block: Block, below: List<Item> }
+data Clipping { above: List<Item>, block: Block, below: List<Item> }
+
+// Returns whether the line, as it was read from the file, is one of the clipping's.
+fn Clipping.has(self, line: Line) -> Bool {
+  first = if @above.first() is some(item) { first_line(item).number } else { @block.open.number }
+  last = if @below.last() is some(item) { first_line(item).number } else { @block.close.number }
+  first <= line.number <= last
+}
 
 const tab_width = 4
 
@@ -53,6 +62,8 @@ fn Layout.inner_indent(self, block: Block) -> Text {
 fn Layout.code_indent(self, block: Block, at: Size) -> Text {
   first_indent(block.items[at..]) else @inner_indent(block)
 }
+
+fn Layout.blank_line(self) -> Item { :line(Line(@line_break)) }
 
 fn is_blank_at(block: Block, at: Int) -> Bool {
   block.items.get(at) is some(:line(line)) and line.is_blank()
@@ -124,7 +135,7 @@ pub fn child(block: Block, name: Str) -> read Block? {
 // Puts a blank line between what the block has and what's about to be added at its end.
 fn Layout.start_paragraph(self, edit block: Block) {
   if not block.items.is_empty() and not is_blank_at(block, block.items.size - 1) {
-    block.items.push(:line(Line(@line_break)))
+    block.items.push(@blank_line())
   }
 }
 
@@ -216,33 +227,13 @@ pub fn Layout.set_statement(self, edit block: Block, statement: Line) {
   block.items.insert(at, :line(line))
 }
 
-// Returns whether a statement or a part comes next from `at`, with only comment lines before it.
-fn leads_to_code(block: Block, at: Size) -> Bool {
-  var next = at
-  while is_comment_at(block, next) { next += 1 }
-  next < block.items.size and not is_blank_at(block, next)
-}
-
-// Takes out a statement, or an override that says nothing. A statement's comments stay behind.
-fn Layout.take_out(self, edit block: Block, at: Size) {
-  start = @start_of_comments(block, at)
-  var end = @skip_wrapped_comment(block, at + 1)
+// Takes out a statement, or an override that says nothing. A statement's comment stays behind.
+fn take_out(edit block: Block, at: Size) {
   if block.items[at] is :line(line) and line.comment() is not none {
     block.items[at] = :line(Line(line.indent + line.tail.trim_start()))
   } else {
     _ = block.items.remove(at)
-    end -= 1
     close_gap(edit block, at)
-  }
-
-  // Blank lines keep a comment from passing to the line above, or to the code below.
-  if is_comment_at(block, start) and @skip_wrapped_comment(block, start) > start {
-    block.items.insert(start, :line(Line(@line_break)))
-    end += 1
-  }
-
-  if leads_to_code(block, end) and @start_of_comments(block, end) < end {
-    block.items.insert(end, :line(Line(@line_break)))
   }
 }
 
@@ -252,17 +243,23 @@ pub fn is_pose_line(item: Item) -> Bool {
 
 // Takes the position and the rotation out of the block that `names` leads to, which has to be
 // there, and drops each override on the way that's left empty.
-pub fn Layout.clear_pose(self, edit block: Block, names: [Text]) {
+fn Layout.take_out_pose(self, edit block: Block, names: [Text]) {
   [name, ..] = names else {
-    // The last goes first, so that no blank line is added above a line that's about to go.
-    while block.items.find_last_where(is_pose_line) is some(at) { @take_out(edit block, at) }
+    while block.items.find_last_where(is_pose_line) is some(at) { take_out(edit block, at) }
     return
   }
 
   at = find_child(block, name) else panic("the part has a block")
   :block(inner) = edit block.items[at] else panic("a child is a block")
-  @clear_pose(edit inner, names[1..])
-  if says_nothing(inner) and @start_of_comments(block, at) == at { @take_out(edit block, at) }
+  @take_out_pose(edit inner, names[1..])
+  if says_nothing(inner) and @start_of_comments(block, at) == at { take_out(edit block, at) }
+}
+
+// The comments on the pose stay behind, and are no line's.
+pub fn Layout.clear_pose(self, edit vehicle: Block, names: [Text]) {
+  ties = @ties_in(vehicle)
+  @take_out_pose(edit vehicle, names)
+  @restore_ties(edit vehicle, ties, _ => false)
 }
 
 // Takes a child out of the block. One that comes from an assembly leaves an `omit` line in its
@@ -286,7 +283,7 @@ fn Layout.cut_child(self, edit block: Block, name: Str) -> Clipping {
 }
 
 // Takes out the part that `names` leads to.
-pub fn Layout.cut(self, edit vehicle: Block, names: [Text]) -> Clipping {
+fn Layout.cut(self, edit vehicle: Block, names: [Text]) -> Clipping {
   require not names.is_empty()
 
   var clipping: Clipping? = none
@@ -322,11 +319,31 @@ fn reindent(edit items: [Item], from: Str, to: Str) {
 }
 
 // Adds the clipping at the end of the part that `names` leads to.
-pub fn Layout.paste(self, edit vehicle: Block, names: [Text], clipping: Clipping) {
+fn Layout.paste(self, edit vehicle: Block, names: [Text], clipping: Clipping) {
   @change_at(edit vehicle, names, (edit parent) => {
     var items = clipping.above + [Item.block(clipping.block)] + clipping.below
     reindent(edit items, clipping.block.open.indent, @inner_indent(parent))
     @start_paragraph(edit parent)
     parent.items.append(items)
   })
+}
+
+// Moves the part that `from` leads to under the one that `to` does. On the way, `change` is called
+// on its block.
+pub fn Layout.move_block(
+  self,
+  edit vehicle: Block,
+  from: [Text],
+  to: [Text],
+  change: fn(edit Block),
+) {
+  require not from.is_empty()
+
+  ties = @ties_in(vehicle)
+  var clipping = @cut(edit vehicle, from)
+  change(edit clipping.block)
+  @paste(edit vehicle, to, clipping)
+
+  // The file's step comes from the vehicle's first part, which may now be another.
+  Layout.of(vehicle).restore_ties(edit vehicle, ties, line => clipping.has(line))
 }

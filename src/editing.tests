@@ -45,8 +45,8 @@ test "an empty override is dropped, unless it has a comment" {
 
 fn moved(source: Str, from: Str, to: Str) -> Text {
   edited(source, "", (layout, edit vehicle) => {
-    clipping = layout.cut(edit vehicle, split_path(from))
-    layout.paste(edit vehicle, split_path(to).filter(name => name != ""), clipping)
+    parent = split_path(to).filter(name => name != "")
+    layout.move_block(edit vehicle, split_path(from), parent, _ => {})
   })
 }
 
@@ -214,6 +214,17 @@ test "a moved comment is re-indented to stay with its line or part" {
   )
 
   expect moved(vehicle_with(before), "b/s", "") == vehicle_with(after)
+}
+
+test "a moved comment keeps its place in the part if it can" {
+  part = "m s [|  position 1|     # far in|  rotation 2  # x|# margin|     # far in|]"
+  expect moved(vehicle_with("m b [|{part}|]"), "b/s", "") == vehicle_with("m b [|]||{part}")
+}
+
+test "a comment stays loose when the file's step changes with the vehicle's first part" {
+  (first, other) = ("    m s [|    ]", "  m c [  # steel|      # loose|  ]")
+  expect moved(vehicle_with("{first}|{other}"), "s", "")
+    == vehicle_with("{other.replace("steel|", "steel||")}||  m s [|  ]")
 }
 
 test "a moved part's comment doesn't become the end of its new parent's" {

@@ -45,18 +45,18 @@ fn moved_vehicle(rig: Rig, part: [Text], parent: [Text], name: Text) -> Block {
   var vehicle = copy rig.description.vehicle.block
   layout = Layout.of(vehicle)
   definition = definition_of(vehicle, part[1..])
-  var clipping = layout.cut(edit vehicle, part[1..])
-  edit block = clipping.block
-  if is_override(block) {
-    // What's mounted on the part still comes from the assembly, and keeps its overrides.
-    origin = definition else panic("an override is inside an instance")
-    block.open.words = Line("{rig.get(part).part.kind} {name} uses {origin} \{").words
-  } else {
-    block.open.words[1].text = name
-  }
+  layout.move_block(edit vehicle, part[1..], parent[1..], (edit block) => {
+    if is_override(block) {
+      // What's mounted on the part still comes from the assembly, and keeps its overrides.
+      origin = definition else panic("an override is inside an instance")
+      block.open.words = Line("{rig.get(part).part.kind} {name} uses {origin} \{").words
+    } else {
+      block.open.words[1].text = name
+    }
 
-  for statement in statements(rig, part, parent) { layout.set_statement(edit block, statement) }
-  layout.paste(edit vehicle, parent[1..], clipping)
+    for statement in statements(rig, part, parent) { layout.set_statement(edit block, statement) }
+  })
+
   vehicle
 }
 
