@@ -470,3 +470,23 @@ test "a comment with spaces that lines up with a part with tabs is that part's" 
       == CommandResult { stdout: input.replace("taped\n", "taped\n\t\trotation rpy 0 0 1 deg\n") }
   })
 }
+
+test "a move removes an emptied override that's below a wrapped comment" with scenarios {
+  start = tabbed("""
+    assembly pod [
+      bracket plate [
+      ]
+    ]
+
+    vehicle van [
+      mount left uses pod [
+        position 1 0 0 m  # taped,
+                          # not surveyed
+    """)
+
+  input = start + tabbed("    override plate [\n      camera eye [\n      ]\n    ]\n  ]\n]")
+  stdout = start + tabbed("  ]\n\n  camera eye [\n    position 1 0 0 m\n  ]\n]")
+  with_tool(() => {
+    expect run_command("move - eye --under van", input: input) == CommandResult { stdout }
+  })
+}
