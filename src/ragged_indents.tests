@@ -3,8 +3,10 @@
 import random { Rng }
 import ./drawn_edits { each_edit_of, is_on, renamed }
 import ./drawn_poses { pick }
-import ./drawn_rigs { DrawnRig, draw_rig, wrap_mark }
+import ./drawn_rigs { DrawnRig, draw_rig, usual_tolerance, wrap_mark }
 import ./drawn_runs { applied, draw_fair_run }
+import ./helpers { source_of }
+import ./reparenting { move_part }
 import ./resetting { reset }
 import ./rig { Rig }
 import ./untouched_lines { Row, rows_of }
@@ -14,8 +16,7 @@ fn draw_indent(edit rng: Rng) -> Text {
 }
 
 // Gives some or all of the vehicle's lines another indent, and adds many more comments.
-fn draw_ragged_rig(edit rng: Rng) -> DrawnRig {
-  var model = draw_rig(edit rng)
+fn made_ragged(edit rng: Rng, take model: DrawnRig) -> DrawnRig {
   raggedness = pick(edit rng, [0.1, 0.5, 1.0])
   lines: List<Text> = model.vehicle.replace(wrap_mark, "#").lines().map(line => copy line)
   start = lines.find_where(line => line.starts_with("vehicle")) else panic("it has a header")
@@ -42,6 +43,11 @@ fn draw_ragged_rig(edit rng: Rng) -> DrawnRig {
   }
 
   model
+}
+
+fn draw_ragged_rig(edit rng: Rng) -> DrawnRig {
+  even = draw_rig(edit rng)
+  made_ragged(edit rng, even)
 }
 
 fn width(indent: Str) -> Int {
@@ -156,4 +162,44 @@ test "however a file is indented, a reset lets go of only the pose's comments" (
       expect_ties_kept(loosened, tied_rows(model, reset(rig, part)), part, part)
     }
   })
+}
+
+// Returns whether an override on the way to the part has nothing in it, and no comment of its own.
+fn has_bare_override(rows: [Row], part: [Text]) -> Bool {
+  rows.any(open => {
+    open.is_override
+      and open.subject == "open"
+      and is_on(part, open.owner)
+      and rows[open.number + 1].subject == "close"
+      and not rows.any(row => row.owner == open.owner and row.tail.has('#'))
+  })
+}
+
+// A drawn rig seldom has an override with just one thing in it, so this always starts from one.
+test "neither a move nor a reset leaves an override that it has emptied" (seed: u64) {
+  var rng = random.new(seed)
+  for _ in 0..20 {
+    before = pick(edit rng, ["", "position 1 0 0 m", "m other []"])
+    is_move = rng.chance(0.5)
+    inner = if is_move { "m c []" } else { "override d [ position 1 0 0 m ]" }
+    even = DrawnRig {
+      above: source_of("assembly pod [ m a [ m b [ m d [] ] ] ]"),
+      vehicle: source_of(
+        "vehicle van [ m left uses pod [ {before}; override a [ override b [ {inner} ] ] ] ]"
+      ),
+      below: "",
+      tolerance: usual_tolerance,
+      parts: [],
+    }
+
+    model = made_ragged(edit rng, even)
+    rig = Rig.read(model.source())
+    part = rig.find(if is_move { "c" } else { "d" })
+    text = if is_move { move_part(rig, part, ["van"], "c") } else { reset(rig, part) }
+    after = tied_rows(model, text)
+    expect not has_bare_override(after, part)
+    if is_move {
+      expect_ties_kept(tied_rows(model, model.source()), after, part, ["van", "c"])
+    }
+  }
 }
