@@ -38,7 +38,7 @@
 - Comment lines directly above a part move with it, unless they finish another line's comment. Those above a blank line stay, and so do those in an assembly.
 - A wrapped comment stays with its line. With no statement or part below it in its block, it has to be further in than the block's first. In a block that has none, that's the header's indent plus the step that the vehicle's first part is in by.
 - A new line is indented as its block's first statement or part is. If that would take the end off a wrapped comment above it, it's indented as the code below it is, or as the override that it replaces was.
-- A moved part goes last in its new parent, indented to fit, except for any line that's less far in than its header. An override that's left empty or blank is removed, unless it has a comment in it, on it or directly above it.
+- A moved part goes last in its new parent, indented to fit, except for any line that's less far in than its header.
 - A moved comment that would become the end of the one above it is lined up with the code below it. The end of a wrapped one that would no longer be far enough in goes two spaces further in than that code.
 - Where a move or a reset would pass a comment that isn't moved to another line or part, a blank line is added.
 - Moving a part to the parent that it has, under the same name, prints the file unchanged. A move is refused if the new parent has another part of that name.
@@ -57,4 +57,4 @@
 - A reset takes lines out of the vehicle's block alone. An override that's written inside an assembly is part of what the part goes back to.
 - A part that was moved out of an instance is declared in the vehicle's block, so it can't be reset. What it still has from the assembly can.
 - The comment on a line that a reset takes out stays in the line's place, at its indent. The comment lines above it and those that it's wrapped onto stay as they are.
-- A reset removes an override that it leaves empty or blank, unless it has a comment in it, on it or directly above it. The end of another line's wrapped comment doesn't count. With no line to take out, even an empty override stays.
+- A move or a reset removes an override that it leaves empty or blank, unless it has a comment in it, on it or directly above it. The end of another line's wrapped comment doesn't count. If a reset has no line to take out, even an empty override stays.

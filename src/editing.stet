@@ -180,7 +180,7 @@ pub fn Layout.change_at(self, edit block: Block, names: [Text], change: fn(edit 
   @change_at(edit inner, names[1..], change)
 
   // A comment above the override is about that part, and mustn't pass to whatever comes next.
-  if says_nothing(inner) and not is_comment_at(block, at - 1) {
+  if says_nothing(inner) and @start_of_comments(block, at) == at {
     _ = block.items.remove(at)
     close_gap(edit block, at)
   }
@@ -227,7 +227,7 @@ pub fn Layout.set_statement(self, edit block: Block, statement: Line) {
   block.items.insert(at, :line(line))
 }
 
-// Takes out a statement, or an override that says nothing. A statement's comment stays behind.
+// Takes out a statement. Its comment stays behind.
 fn take_out(edit block: Block, at: Size) {
   if block.items[at] is :line(line) and line.comment() is not none {
     block.items[at] = :line(Line(line.indent + line.tail.trim_start()))
@@ -241,24 +241,14 @@ pub fn is_pose_line(item: Item) -> Bool {
   item is :line(line) and line.word(0) is some("position" | "rotation")
 }
 
-// Takes the position and the rotation out of the block that `names` leads to, which has to be
-// there, and drops each override on the way that's left empty.
-fn Layout.take_out_pose(self, edit block: Block, names: [Text]) {
-  [name, ..] = names else {
-    while block.items.find_last_where(is_pose_line) is some(at) { take_out(edit block, at) }
-    return
-  }
-
-  at = find_child(block, name) else panic("the part has a block")
-  :block(inner) = edit block.items[at] else panic("a child is a block")
-  @take_out_pose(edit inner, names[1..])
-  if says_nothing(inner) and @start_of_comments(block, at) == at { take_out(edit block, at) }
-}
-
-// The comments on the pose stay behind, and are no line's.
+// Takes the position and the rotation out of the block that `names` leads to. Their comments stay
+// behind, and are no line's.
 pub fn Layout.clear_pose(self, edit vehicle: Block, names: [Text]) {
   ties = @ties_in(vehicle)
-  @take_out_pose(edit vehicle, names)
+  @change_at(edit vehicle, names, (edit block) => {
+    while block.items.find_last_where(is_pose_line) is some(at) { take_out(edit block, at) }
+  })
+
   @restore_ties(edit vehicle, ties, _ => false)
 }
 
