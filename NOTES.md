@@ -2,7 +2,6 @@
 
 ## Open questions about the spec
 - May an edit re-indent the end of a wrapped comment that it doesn't move? In an unevenly indented file, taking a part or a line out can leave that end no further in than the code that now comes next. Its indent has to stay, so for now it stays directly below its line, with a blank line before any code. It passes to nothing else, but a later edit won't know that it's wrapped.
-- Should a reset delete the comments on the lines that it takes out? The ticket doesn't mention them, and rule 5 says that no comment is lost. So for now they stay in the part's override, which stays to hold them, even if they're about the void calibration.
 
 ## Rules that must always hold
 1. Giving a part a new parent doesn't move or turn it on the vehicle by more than the tolerance. Nor does it move, lose or add any other part.
@@ -56,5 +55,5 @@
 - The report compares the description with the one that would be printed. A half rounds up, and the limit itself isn't rounded.
 - A reset takes lines out of the vehicle's block alone. An override that's written inside an assembly is part of what the part goes back to.
 - A part that was moved out of an instance is declared in the vehicle's block, so it can't be reset. What it still has from the assembly can.
-- The comment on a line that a reset takes out stays in the line's place, at its indent. The comment lines above it and those that it's wrapped onto stay as they are.
+- A reset keeps every comment, even one about the void calibration. The comment on a line that it takes out stays in the line's place, at its indent. The comment lines above it and those that it's wrapped onto stay as they are.
 - A move or a reset removes an override that it leaves empty or blank, unless it has a comment in it, on it or directly above it. The end of another line's wrapped comment doesn't count. If a reset has no line to take out, even an empty override stays.
