@@ -490,3 +490,16 @@ test "a move removes an emptied override that's below a wrapped comment" with sc
     expect run_command("move - eye --under van", input: input) == CommandResult { stdout }
   })
 }
+
+test "an axis-angle line keeps its angle, or its axis's length" with scenarios {
+  (before, measured, after) = each(
+    ("0 0 1 -90", "rpy -90 0 0 deg", "1 0 0 -90"),
+    ("1 1 1 120", "quaternion wxyz 0.5 0.5 -0.5 0.5", "1 -1 1 120"),
+  )
+
+  input = source_of("vehicle van [ scanner laser [ rotation axis-angle {before} deg ] ]")
+  with_tool(() => {
+    expect run_command("calibrate - laser --rotation \"{measured}\"", input: input)
+      == CommandResult { stdout: input.replace(before, after) }
+  })
+}

@@ -101,6 +101,26 @@ test turned {
   "matrix 1 0 0.0  0 1 0.0  0 0 1.0", "0 0 90" => "matrix 0 -1 0.0  1 0 0.0  0 0 1.0"
 }
 
+// Rewrites an axis and some degrees to mean these others.
+fn new_axis(was: Str, wanted: Str) -> Text {
+  line = rotation("axis-angle {was} deg").rewritten(rotation("axis-angle {wanted} deg").turn, 1e-6)
+  line.text().trim_prefix("rotation axis-angle ").trim_suffix(" deg")
+}
+
+test new_axis {
+  "1 1 0 180", "-1 1 0 180"             => "-1 1 0 180"
+  "0.707 0.707 0 30", "-1 1 0 30"       => "-0.707 0.707 0 30"
+  "1 2 2.0 -40", "-2 -1 -2 40"          => "2 1 2.0 -40"
+  "0 0 1 270", "1 0 0 -90"              => "1 0 0 270"
+  "0 3 4 50", "0 -3 4 -50"              => "0 3 -4 50"
+  "0 0 2 90", "1 0 0 90"                => "1 0 0 90"
+  "0 0 1 10", "3 0 -4 90"               => "-0.6 0 0.8 -90"
+  "0 0 1 90", "0 0 -1 90"               => "0 0 1 -90"
+  "1e-9 1e-9 1e-9 120", "1 -1 1 120"    => "1e-9 -0.000000001 1e-9 120"
+  "1e6 1e6 1e6 120", "1 -1 1 120"       => "1e6 -1000000 1e6 120"
+  "1e6 1e6 1e6 120", "2 0 1.41421356 9" => "0.8164966 0 0.5773503 9"
+}
+
 test "the usual range includes its ends, with whole turns and rounding aside" {
   (before, after) = each(
     ("0 90 0 deg", "10 -20 180 deg"),
