@@ -30,7 +30,9 @@
 - The usual range of a middle angle is -90 to 90 deg, or 0 to 180 in an order such as `zxz`, with the ends included. Whole turns don't count, so `350 deg` is in it. An end that's rounded, by up to 0.01 rad, is in it too: `1.571 rad` is, and `1.6 rad` isn't. So is an angle that was already written, if it's too close to an end to count as a change.
 - A report, and a line that an edit works out and adds, have a middle angle in the usual range. A calibration may write it a whole turn away, to suit a measurement that runs from 0 to 360.
 - If changing a line's middle angle alone gives the rotation, only it changes, so `rpy 0 80 0 deg` can become `0 100 0`. A line whose middle angle was already outside the usual range gets whichever angles keep the most numbers.
-- A number counts as unchanged if it's within a tenth of the tolerance. For an angle that's less if the part carries a long arm, and at most 0.001 rad on a line that has to be rewritten anyway. A changed number gets as few decimals as will do.
+- An `axis-angle` line keeps its axis if the rotation is still about it. A line that an edit adds has no old axis, so one that's worked out for it has a length of 1, as a report's does.
+- A new axis doesn't take the old one's length if a number would then be too large, or too small for a float to hold its digits. If writing the same rotation again would change a number that's on the edge of counting as unchanged, the line is rounded more finely in the first place.
+- A number counts as unchanged if it's within a tenth of the tolerance. For an angle that's less if the part carries a long arm, and at most 0.001 rad on a line that has to be rewritten anyway. For an axis's numbers it's in proportion to the axis's length. A changed number gets as few decimals as will do.
 - A measurement from the parent, in the line's own units and notation, is copied digit for digit. Any other is converted, and is never rounded more coarsely than the default tolerance allows.
 - Calibrating a part of an instance writes an override even if the measurement equals the assembly's value.
 - A part can't be calibrated relative to itself or its descendant. The vehicle can't be moved or calibrated, and neither it nor an assembly has a position or a rotation.

@@ -138,20 +138,33 @@ fn to_quaternion(turn: Turn, order: QuaternionOrder, previous: [F64]) -> List<F6
   values.map(value => if agreement < 0.0 { -value } else { value })
 }
 
-// Keeps the previous axis, at the length that it was written, if the rotation is still about it.
-fn to_axis_angle(turn: Turn, previous: [F64], slack: F64) -> List<F64> {
+// One way to write a rotation as an axis and an angle.
+pub data AxisForm { values: List<F64>, axis_length: F64 }
+
+// Returns just the previous axis, as it was written, if the rotation is still about it. A new axis
+// has a length of 1 or else the previous one's, and is on that one's side or else reversed. Those
+// four are in order of preference.
+pub fn axis_forms(turn: Turn, previous: [F64], slack: F64) -> List<AxisForm> {
   written = vector(previous[0], previous[1], previous[2])
   direction = direction_of(written) else panic("the previous numbers are a rotation")
+  previous_length = written.dot(direction)
   spin = turn.to_rotation_vector()
   along = spin.dot(direction)
-  (axis, angle) = if (spin - direction * along).length() <= slack {
-    (written, along)
-  } else {
-    signed_angle = spin.length().copysign(along)
-    (spin / signed_angle, signed_angle)
+  if (spin - direction * along).length() <= slack {
+    values = previous[..3] + [wrap_angle(along, previous[3], slack)]
+    return [AxisForm { values, axis_length: previous_length }]
   }
 
-  [axis.x, axis.y, axis.z, wrap_angle(angle, previous[3], slack)]
+  signed_angle = spin.length().copysign(along)
+  var forms = List<AxisForm>()
+  for axis_length in [1.0, previous_length] {
+    for angle in [signed_angle, -signed_angle] {
+      Vector { x, y, z } = spin / angle * axis_length
+      forms.push(AxisForm { values: [x, y, z, wrap_angle(angle, previous[3], slack)], axis_length })
+    }
+  }
+
+  forms
 }
 
 fn to_matrix(turn: Turn) -> List<F64> {
@@ -172,7 +185,7 @@ pub fn Notation.encode(
     :rpy => to_euler(turn, :zyx, previous.reversed(), slack, allowed).reversed()
     :euler(order) => to_euler(turn, order, previous, slack, allowed)
     :quaternion(order) => to_quaternion(turn, order, previous)
-    :axis_angle => to_axis_angle(turn, previous, slack)
+    :axis_angle => axis_forms(turn, previous, slack)[0].values
     :matrix => to_matrix(turn)
   }
 }

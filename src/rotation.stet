@@ -2,7 +2,7 @@
 import extra/space { EulerOrder }
 import ./geometry { Turn, angle_between }
 import ./lines { Line }
-import ./notation { AngleSet, Notation, QuaternionOrder, rounding_allowance }
+import ./notation { AngleSet, Notation, QuaternionOrder, axis_forms, rounding_allowance }
 import ./numbers { Number, Reader, Unit, rewrite, transcribe }
 
 pub type Rotation {
@@ -10,7 +10,7 @@ pub type Rotation {
   pub readonly turn: Turn,
   notation: Notation,
   numbers: List<Number>,
-  angle_set: AngleSet = :either,  // Which angles it may be rewritten with.
+  is_pattern: Bool = false,
 }
 
 pub table Form | word: Str {
@@ -58,8 +58,8 @@ pub fn Rotation.read(line: Line) -> Rotation {
 }
 
 // Returns it as a pattern for a new line, which takes its notation and its units. Its numbers
-// aren't the part's, so keeping one of them is no reason to write unusual angles.
-pub fn Rotation.as_pattern(self) -> Rotation { Rotation { ..self, angle_set: :usual } }
+// aren't the part's, so keeping one of them is no reason to write unusual angles or another axis.
+pub fn Rotation.as_pattern(self) -> Rotation { Rotation { ..self, is_pattern: true } }
 
 // Returns a pattern in that form, of no rotation at all. A form that has angles gives them in
 // `unit`.
@@ -104,15 +104,44 @@ fn Rotation.line_for(self, turn: Turn, slack: F64, allowed: AngleSet) -> Line {
   rewrite(@line, @numbers, values, slack)
 }
 
+fn says(line: Line, turn: Turn, slack: F64) -> Bool {
+  written = Rotation.read(line) catch _ { return false }
+  angle_between(written.turn, turn) < 5.0 * slack
+}
+
+// Returns the line in whichever form of its axis changes the fewest numbers.
+fn Rotation.axis_line(self, turn: Turn, slack: F64) -> Line {
+  written = axis_forms(turn, @numbers.map(number => number.value), slack).map(form => {
+    // The same error turns a short axis further than a long one.
+    with_axis = rewrite(@line, @numbers[..3], form.values[..3], slack * form.axis_length)
+    rewrite(with_axis, @numbers[3..], form.values[3..], slack)
+  })
+
+  // At an extreme length, a number can be too large to read, or too small to hold its digits.
+  choices = written[..1] + written[1..].filter(line => says(line, turn, slack))
+  choices.min_by(line => @numbers.count(n => line.words[n.word] != @line.words[n.word]))
+    else panic("there's always a form")
+}
+
+// Rounding changes an axis's length a little, which can tip a number that was on the edge of its
+// slack. Writing the same rotation again would then change it, so such a line gets less slack.
+fn Rotation.settled_axis_line(self, turn: Turn, slack: F64) -> Line {
+  line = @axis_line(turn, slack)
+  after = Rotation.read(line) catch _ { panic("each form that's chosen is a rotation") }
+  if after.axis_line(turn, slack) == line { line } else { @axis_line(turn, slack / 2.0) }
+}
+
 // Returns the line with as few changes as it takes to say `turn` in the same notation, without
-// flipping its angles. Each number may be off by `slack`, which leaves the rotation off by less
-// than five times that.
+// flipping its angles. Each number may be off by `slack`, or an axis's by that share of its length,
+// which leaves the rotation off by less than five times `slack`.
 pub fn Rotation.rewritten(self, turn: Turn, slack: F64) -> Line {
   if angle_between(@turn, turn) <= slack { return @line }
 
   // However much slack there is, a quaternion or a matrix has to read back as a rotation.
   usable = min(slack, rounding_allowance / 10.0)
-  line = @line_for(turn, usable, @angle_set)
+  if @is_pattern { return @line_for(turn, usable, :usual) }
+  if @notation == :axis_angle { return @settled_axis_line(turn, usable) }
+  line = @line_for(turn, usable, :either)
   if @is_flipped_in(line, usable) { @line_for(turn, usable, :usual) } else { line }
 }
 
