@@ -255,6 +255,19 @@ test "apply swings one carrier and shifts another" with scenarios {
   })
 }
 
+const parent_moves: Str =
+  `without "from", the part is measured from its parent, which would move too`
+
+test "a block with no reference is told that its parent would move" with scenarios {
+  roof = "mount roof [ position 1200 0 1850 mm; scanner laser [ position 0 0 38 mm ] ]"
+  input = source_of("measure laser [ position 0 0 39 mm; adjust roof ]")
+  with_tool(() => {
+    write_file("van.rig", source_of("vehicle van [ {roof} ]"))
+    expect run_command("apply van.rig -", input: input)
+      == error(1, "standard input: line 1: {parent_moves}")
+  })
+}
+
 test "a run that's refused prints only a message, with its file and its lines" with scenarios {
   chin = "measure chin from left/plate/laser [ position -550 -2000 -1450 mm ]"
   ring = "measure left from chin [ position -2000 550 1400 mm ]"
@@ -267,7 +280,7 @@ test "a run that's refused prints only a message, with its file and its lines" w
       "jan.run: line 1, line 10: these measurements rewrite the same part; line 4, line 7: {waits}",
     )
     expect apply_to_pods("{chin} measure left/plate/laser [ position 0 0 40 mm; adjust left ]")
-      == error(1, "jan.run: line 4: {Refusal.reference_moves.message}")
+      == error(1, "jan.run: line 4: {parent_moves}")
     expect apply_to_pods("{chin} measure radar [ position 0 0 0 m ]")
       == error(1, `jan.run: line 4: there's no part named "radar"`)
   })
@@ -403,10 +416,11 @@ test "reset prints the file unchanged if the part has no line to take out" with 
 
 test "reset refuses a part with no assembly, and a name or a file that's wrong" with scenarios {
   source = two_pods(plate_with([calibrated_laser]))
-  no_pose = error(1, "only a part that comes from an assembly has a pose to go back to")
+  no_pose = error(1, "the part is declared in the vehicle's block, so it has no pose to go back to")
   with_tool(() => {
     expect reset_in(source, "left") == no_pose
-    expect reset_in(source, "van") == no_pose
+    expect reset_in(source, "van")
+      == error(1, "the part is the vehicle, so it has no pose to go back to")
     expect reset_in(two_pods(plate_with([shifted, tag])), "tag") == no_pose
     expect reset_in(source, "laser")
       == error(1, `"laser" names 2 parts: van/left/plate/laser, van/right/plate/laser`)
