@@ -23,7 +23,9 @@ fn each_reset(seed: u64, check: fn(DrawnRig, Rig, PartPath, Text)) {
     rows = rows_of(vehicle_in(model, made.text))
     for part, _ in rig.parts {
       if rows.any(row => row.owner == part and row.subject == "open" and not row.is_override) {
-        expect reset(rig, part) fails Refusal(:no_assembly)
+        var reason = ""
+        _ = reset(rig, part) catch Refusal(refusal) { reason = refusal.message }
+        expect reason.contains(if part.size == 1 { "is the vehicle" } else { "is declared in" })
       } else if rows.any(row => is_pose_of(row, part)) {
         check(model, rig, part, reset(rig, part))
       } else {

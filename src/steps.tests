@@ -30,3 +30,11 @@ test parts_of {
   "s from p", ""           => `"p" names 2 parts: v/a/p, v/b/p`
   "s from v", "adjust p"   => `in its adjust on line 4, "p" names 2 parts: v/a/p, v/b/p`
 }
+
+test "a refusal blames the parent if no reference was named, and only then" {
+  parts = ["v", "v/a", "v/a/p", "v/a/p/s", "v/b"]
+  (part, adjusted) = (parts[each(1..5)], parts[each(1..5)])
+  blames_parent = parts_of(part, "adjust {adjusted}").contains("its parent")
+  expect blames_parent == part.starts_with("{adjusted}/")
+  expect not parts_of("{part} from {parts[each(0..5)]}", "adjust {adjusted}").contains("its parent")
+}
