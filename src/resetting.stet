@@ -48,7 +48,8 @@ pub fn reset(rig: Rig, part: [Text]) -> Text {
 
   var vehicle = copy rig.description.vehicle.block
   match pose_source(vehicle, part[1..]) {
-    :declaration => fail Refusal.no_assembly
+    :declaration if part.size == 1 => fail Refusal.reset_of_vehicle
+    :declaration => fail Refusal.reset_of_declared
     :assembly => return rig.description.source
     :override => Layout.of(vehicle).clear_pose(edit vehicle, part[1..])
   }

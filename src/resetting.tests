@@ -48,7 +48,8 @@ test "the vehicle and each part that it declares are refused, with or without a 
     m moved uses pod/plate [ position 0 0 1 m ]
     """)
 
-  expect after_reset(source, each("v", "a", "a/plate", "tag", "moved")) fails Refusal(:no_assembly)
+  expect after_reset(source, "v") fails Refusal(:reset_of_vehicle)
+  expect after_reset(source, each("a", "a/plate", "tag", "moved")) fails Refusal(:reset_of_declared)
 }
 
 test "a declared part stays when the last override in it goes" {

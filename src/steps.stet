@@ -72,6 +72,10 @@ pub fn Step.new(rig: Rig, measure: Measure) -> Step {
   adjusted = find_adjusted(rig, measure) else part
   if adjusted.size <= 1 { fail Refusal.whole_vehicle.at(line_number) }
   if not is_within(part, adjusted) { fail Refusal.not_a_carrier.at(line_number) }
-  if is_within(reference, adjusted) { fail Refusal.reference_moves.at(line_number) }
+  if is_within(reference, adjusted) {
+    refusal: Refusal = if measure.reference is none { :parent_moves } else { :reference_moves }
+    fail refusal.at(line_number)
+  }
+
   Step { line_number, part, reference, adjusted, position, rotation }
 }

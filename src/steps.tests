@@ -25,7 +25,7 @@ test parts_of {
   "s from s", ""           => Refusal.reference_moves.message
   "a from s", ""           => Refusal.reference_moves.message
   "s from a", "adjust a"   => Refusal.reference_moves.message
-  "s", "adjust a"          => Refusal.reference_moves.message
+  "s", "adjust a"          => Refusal.parent_moves.message
   "x", ""                  => `there's no part named "x"`
   "s from p", ""           => `"p" names 2 parts: v/a/p, v/b/p`
   "s from v", "adjust p"   => `in its adjust on line 4, "p" names 2 parts: v/a/p, v/b/p`
