@@ -517,3 +517,187 @@ test "an axis-angle line keeps its angle, or its axis's length" with scenarios {
       == CommandResult { stdout: input.replace(before, after) }
   })
 }
+
+const one_omission: Str = """
+  assembly pod \{
+    bracket plate \{
+      position 0 0 12.0 mm
+
+      scanner laser \{
+        position 0.00 0.00 1.50 in  # from the data sheet
+      }
+
+      camera eye \{
+      }
+    }
+  }
+
+  vehicle van \{
+    mount left uses pod \{
+      position 1600 550 1850 mm
+      rotation rpy 0 0 90 deg
+    }
+
+    mount right uses pod \{
+      position 160 -55 185 cm
+
+      override plate \{
+        omit eye
+      }
+    }
+  }
+
+  """
+
+fn in_left_pod(lines: Str) -> Text {
+  one_omission.replace(" 90 deg\n", " 90 deg\n{in_pod(lines)}")
+}
+
+test "list leaves out a part that one instance omits" with scenarios {
+  stdout = """
+    van (vehicle)
+    van/left (mount)
+    van/left/plate (bracket)
+    van/left/plate/laser (scanner)
+    van/left/plate/eye (camera)
+    van/right (mount)
+    van/right/plate (bracket)
+    van/right/plate/laser (scanner)
+
+    """
+
+  with_tool(() => {
+    expect run_command("list -", input: one_omission) == CommandResult { stdout }
+  })
+}
+
+test "locate measures from a turned part, and writes an axis and an angle" with scenarios {
+  options = "--relative-to left --length mm --notation axis-angle"
+  stdout = """
+    # van/right/plate/laser relative to van/left
+    position -1100 0 50.1 mm
+    rotation axis-angle 0 0 1 -90 deg
+
+    """
+
+  with_tool(() => {
+    expect run_command("locate - right/plate/laser {options}", input: one_omission)
+      == CommandResult { stdout }
+  })
+}
+
+test "an instance can't be moved under a part that it has from its assembly" with scenarios {
+  with_tool(() => {
+    expect run_command("move - left --under left/plate/laser", input: one_omission)
+      == error(1, "a part can't be placed under itself or its own descendant")
+  })
+}
+
+test "a part of an instance that's only renamed gets its own pose, for good" with scenarios {
+  base = source_of("bracket base uses pod/plate [ position 0 0 12.0 mm ]")
+  stdout = in_left_pod("omit plate\n\n{base}")
+  with_tool(() => {
+    expect run_command("move - left/plate --under left --as base", input: one_omission)
+      == CommandResult { stdout }
+    expect run_command("reset - base", input: stdout)
+      == error(1, "the part is declared in the vehicle's block, so it has no pose to go back to")
+  })
+}
+
+test "calibrate converts a measurement from the vehicle to the assembly's units" with scenarios {
+  measured = `--relative-to van --position "1600 552.54 1900.608 mm"`
+  stdout = in_left_pod(source_of("override plate [ override laser [ position 0.1 0.00 1.52 in ] ]"))
+  with_tool(() => {
+    expect run_command("calibrate - left/plate/laser {measured}", input: one_omission)
+      == CommandResult { stdout }
+  })
+}
+
+test "reset keeps the void calibration's comments" with scenarios {
+  position = "position 0.4 0 12.3 mm  "
+  input = in_left_pod(
+    source_of("override plate [ # calibrated 3 Jan, serial 4411; {position}# to 0.01 mm ]")
+  )
+
+  with_tool(() => {
+    expect run_command("reset - left/plate", input: input)
+      == CommandResult { stdout: input.replace(position, "") }
+  })
+}
+
+test "a commented-out part goes with the one below, unless a blank line parts them" with scenarios {
+  input = """
+    vehicle van \{
+      mount roof \{
+        position 1200 0 1850 mm
+
+        # Holes are drilled for a third.
+
+        # scanner spare \{
+        # }
+        scanner laser \{
+          position 0 0 38 mm  # taped
+        }
+      }
+    }
+
+    """
+
+  stdout = """
+    vehicle van \{
+      mount roof \{
+        position 1200 0 1850 mm
+
+        # Holes are drilled for a third.
+      }
+
+      # scanner spare \{
+      # }
+      scanner laser \{
+        position 1200 0 1888 mm  # taped
+      }
+    }
+
+    """
+
+  with_tool(() => {
+    expect run_command("move - laser --under van", input: input) == CommandResult { stdout }
+  })
+}
+
+test "the end of a wrapped comment isn't re-indented when the part below leaves" with scenarios {
+  input = """
+    vehicle van \{
+      mount roof \{
+        position 1 0 2 m  # taped,
+          # not surveyed
+        scanner laser \{
+        }
+          camera eye \{
+          }
+      }
+    }
+
+    """
+
+  stdout = """
+    vehicle van \{
+      mount roof \{
+        position 1 0 2 m  # taped,
+          # not surveyed
+
+          camera eye \{
+          }
+      }
+
+      scanner laser \{
+        position 1 0 2 m
+      }
+    }
+
+    """
+
+  with_tool(() => {
+    expect run_command("move - laser --under van", input: input) == CommandResult { stdout }
+  })
+}
