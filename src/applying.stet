@@ -3,7 +3,8 @@ import ./calibration { Measurement, rounding_tolerance }
 import ./carriers
 import ./checks
 import ./drafting { Draft }
-import ./editing { Layout }
+import ./editing { change_at, set_statement }
+import ./editing/layout { Layout }
 import ./geometry { Pose, Tolerance }
 import ./header { PartPath }
 import ./lines { Line }
@@ -72,8 +73,8 @@ fn changed_vehicle(rig: Rig, changes: Map<PartPath, Change>) -> Block {
   var vehicle = copy rig.description.vehicle.block
   layout = Layout.of(vehicle)
   for path, change in changes {
-    layout.change_at(edit vehicle, path[1..], (edit block) => {
-      for statement in change.statements { layout.set_statement(edit block, statement) }
+    change_at(layout, edit vehicle, path[1..], (edit block) => {
+      for statement in change.statements { set_statement(layout, edit block, statement) }
     })
   }
 

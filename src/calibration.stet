@@ -1,7 +1,8 @@
 // Writes a part's measured pose into a description.
 import ./checks
 import ./drafting { Draft }
-import ./editing { Layout }
+import ./editing { change_at, set_statement }
+import ./editing/layout { Layout }
 import ./geometry { Pose, Tolerance, default_tolerance }
 import ./header { PartPath, is_within }
 import ./lines { Line }
@@ -97,9 +98,9 @@ fn calibrated_vehicle(rig: Rig, part: [Text], measurement: Measurement) -> Block
   var vehicle = copy rig.description.vehicle.block
   layout = Layout.of(vehicle)
   slack = rig.get(part).slack(rounding_tolerance(rig.description.tolerance))
-  layout.change_at(edit vehicle, part[1..], (edit block) => {
+  change_at(layout, edit vehicle, part[1..], (edit block) => {
     for statement in statements(Draft.of(rig), part, measurement, slack) {
-      layout.set_statement(edit block, statement)
+      set_statement(layout, edit block, statement)
     }
   })
 

@@ -30,11 +30,11 @@ fn starts_comments(block: Block, at: Size) -> Bool {
   is_comment_at(block, at) and not is_comment_at(block, at - 1)
 }
 
-fn Layout.note_ties(self, block: Block, edit ties: Ties) {
+fn note_ties(layout: Layout, block: Block, edit ties: Ties) {
   for start, item in block.items {
-    if item is :block(inner) { @note_ties(inner, edit ties) }
+    if item is :block(inner) { note_ties(layout, inner, edit ties) }
     if not starts_comments(block, start) { continue }
-    (wrap_end, end) = (@skip_wrapped_comment(block, start), end_of_comments(block, start))
+    (wrap_end, end) = (skip_wrapped_comment(layout, block, start), end_of_comments(block, start))
     for at in start..end {
       subject: Int? = if at < wrap_end {
         line_above(block, start).number
@@ -52,9 +52,9 @@ fn is_tied(block: Block, at: Int, subject: Int, ties: Ties) -> Bool {
 }
 
 // Makes the comments from `start` to `wrap_end` wrapped, and none after them, by their indents.
-fn Layout.refit_comments(self, edit block: Block, start: Size, wrap_end: Size) {
+fn refit_comments(layout: Layout, edit block: Block, start: Size, wrap_end: Size) {
   if line_above(block, start).comment() is none { return }
-  indent = @code_indent(block, start)
+  indent = layout.code_indent(block, start)
   for at in start..end_of_comments(block, start) {
     :line(line) = edit block.items[at] else panic("a comment is a line")
     is_further_in = columns(line.indent) > columns(indent)
@@ -70,36 +70,41 @@ fn Layout.refit_comments(self, edit block: Block, start: Size, wrap_end: Size) {
 
 // Of the comments from `start`, lets only those before `wrap_end` be the line above's, and only
 // those that were the code below's be that code's. It adds blank lines, and changes no indent.
-fn Layout.separate_comments(self, edit block: Block, start: Size, wrap_end: Size, ties: Ties) {
+fn separate_comments(layout: Layout, edit block: Block, start: Size, wrap_end: Size, ties: Ties) {
   end = end_of_comments(block, start)
   if code_number_at(block, end) is some(below) {
     var heading = end
     while is_tied(block, heading - 1, below, ties) { heading -= 1 }
-    if heading > min(wrap_end, @skip_wrapped_comment(block, start)) {
-      block.items.insert(heading, @blank_line())
+    if heading > min(wrap_end, skip_wrapped_comment(layout, block, start)) {
+      block.items.insert(heading, layout.blank_line())
     }
   }
 
-  if @skip_wrapped_comment(block, start) > wrap_end { block.items.insert(wrap_end, @blank_line()) }
+  if skip_wrapped_comment(layout, block, start) > wrap_end {
+    block.items.insert(wrap_end, layout.blank_line())
+  }
 }
 
 // Only a comment that was moved may be re-indented.
-fn Layout.restore_ties(self, edit block: Block, ties: Ties, was_moved: fn(Line) -> Bool) {
+fn restore_ties(layout: Layout, edit block: Block, ties: Ties, was_moved: fn(Line) -> Bool) {
   for start in reverse 0..block.items.size {
-    if edit block.items[start] is :block(inner) { @restore_ties(edit inner, ties, was_moved) }
+    if edit block.items[start] is :block(inner) {
+      restore_ties(layout, edit inner, ties, was_moved)
+    }
+
     if not starts_comments(block, start) { continue }
     var wrap_end = start
     while is_tied(block, wrap_end, line_above(block, start).number, ties) { wrap_end += 1 }
     if was_moved(first_line(block.items[start])) {
-      @refit_comments(edit block, start, wrap_end)
+      refit_comments(layout, edit block, start, wrap_end)
     } else {
-      @separate_comments(edit block, start, wrap_end, ties)
+      separate_comments(layout, edit block, start, wrap_end, ties)
     }
   }
 }
 
-fn Layout.ties_in(self, vehicle: Block) -> Ties {
+fn ties_in(layout: Layout, vehicle: Block) -> Ties {
   var ties = Map<Int, Int>()
-  @note_ties(vehicle, edit ties)
+  note_ties(layout, vehicle, edit ties)
   ties
 }

@@ -1,11 +1,9 @@
 // Changes to a vehicle's blocks, laid out as the rest of the file is.
 part comments
 
+import ./editing/layout { Layout, close_gap, columns, is_blank_at, reindent }
 import ./lines { Line }
 import ./outline { Block, Item }
-
-// How to write new lines.
-pub type Layout { indent_step: Text, line_break: Text }
 
 // A part's block, with the comments that are directly above it and the rest of the one on its }.
 data Clipping { above: List<Item>, block: Block, below: List<Item> }
@@ -15,58 +13,6 @@ fn Clipping.has(self, line: Line) -> Bool {
   first = if @above.first() is some(item) { first_line(item).number } else { @block.open.number }
   last = if @below.last() is some(item) { first_line(item).number } else { @block.close.number }
   first <= line.number <= last
-}
-
-const tab_width = 4
-
-// A file doesn't say how wide its tabs are, so each is taken to go to the next multiple of four.
-fn columns(indent: Str) -> Int {
-  var count = 0
-  for byte in indent.bytes {
-    count += if byte == '\t' { tab_width - count % tab_width } else { 1 }
-  }
-
-  count
-}
-
-// Returns what `indent` has beyond `outer`, or none if it's less far in.
-fn indent_beyond(indent: Str, outer: Str) -> Text? {
-  if indent.strip_prefix(outer) is some(rest) { return rest }
-  " ".repeat(try Size.of(columns(indent) - columns(outer)))
-}
-
-fn first_indent(items: [Item]) -> Str? {
-  for item in items {
-    match item {
-      :line(line) => if not line.words.is_empty() { return line.indent }
-      :block(inner) => return inner.open.indent
-    }
-  }
-
-  none
-}
-
-pub fn Layout.of(vehicle: Block) -> Layout {
-  first: Text = first_indent(vehicle.items) else "{vehicle.open.indent}  "
-  Layout {
-    indent_step: indent_beyond(first, vehicle.open.indent) else first,
-    line_break: if vehicle.open.tail.ends_with("\r\n") { "\r\n" } else { "\n" },
-  }
-}
-
-fn Layout.inner_indent(self, block: Block) -> Text {
-  if first_indent(block.items) is some(indent) { indent } else { block.open.indent + @indent_step }
-}
-
-// Returns the indent of the code that comes next from `at`, or else the block's usual one.
-fn Layout.code_indent(self, block: Block, at: Size) -> Text {
-  first_indent(block.items[at..]) else @inner_indent(block)
-}
-
-fn Layout.blank_line(self) -> Item { :line(Line(@line_break)) }
-
-fn is_blank_at(block: Block, at: Int) -> Bool {
-  block.items.get(at) is some(:line(line)) and line.is_blank()
 }
 
 fn is_comment_at(block: Block, at: Int) -> Bool {
@@ -85,9 +31,9 @@ fn line_above(block: Block, at: Size) -> read Line {
 // A comment at the end of a line may be wrapped onto the lines below, which are then indented
 // further than the code that comes next. Returns the first position from `at` that isn't one of
 // them.
-fn Layout.skip_wrapped_comment(self, block: Block, at: Size) -> Size {
+fn skip_wrapped_comment(layout: Layout, block: Block, at: Size) -> Size {
   if line_above(block, at).comment() is none { return at }
-  code_columns = columns(@code_indent(block, at))
+  code_columns = columns(layout.code_indent(block, at))
   var end = at
   while block.items.get(end) is some(:line(line))
       and line.is_comment()
@@ -100,23 +46,23 @@ fn Layout.skip_wrapped_comment(self, block: Block, at: Size) -> Size {
 
 // Returns where the comments directly above the item at `at` start, leaving out any that finish
 // another line's.
-fn Layout.start_of_comments(self, block: Block, at: Size) -> Size {
+fn start_of_comments(layout: Layout, block: Block, at: Size) -> Size {
   var start = at
   while is_comment_at(block, start - 1) { start -= 1 }
-  @skip_wrapped_comment(block, start)
+  skip_wrapped_comment(layout, block, start)
 }
 
 // Returns a line to put in at `at`. It has the block's usual indent, unless a wrapped comment above
 // it needs to be further in than that.
-fn Layout.line_for(self, block: Block, at: Size, code: Str) -> Line {
+fn line_for(layout: Layout, block: Block, at: Size, code: Str) -> Line {
   var start = at
   while is_comment_at(block, start - 1) or is_blank_at(block, start - 1) { start -= 1 }
-  usual = @inner_indent(block)
-  fits = block.items[start..@skip_wrapped_comment(block, start)].all(
+  usual = layout.inner_indent(block)
+  fits = block.items[start..skip_wrapped_comment(layout, block, start)].all(
     item => item is :line(line) and columns(line.indent) > columns(usual)
   )
-  indent = if fits { usual } else { @code_indent(block, at) }
-  Line("{indent}{code}{@line_break}")
+  indent = if fits { usual } else { layout.code_indent(block, at) }
+  layout.line(indent, code)
 }
 
 fn find_statement(block: Block, keyword: Str) -> Size? {
@@ -132,32 +78,12 @@ pub fn child(block: Block, name: Str) -> read Block? {
   inner
 }
 
-// Puts a blank line between what the block has and what's about to be added at its end.
-fn Layout.start_paragraph(self, edit block: Block) {
-  if not block.items.is_empty() and not is_blank_at(block, block.items.size - 1) {
-    block.items.push(@blank_line())
-  }
-}
-
-// Removes the blank line that's left over after the items at `at` were taken out.
-fn close_gap(edit block: Block, at: Size) {
-  claim block.items == (old block).items or any gap in 0..(old block).items.size {
-    is_blank_at(old block, gap) and block.items == (old block).items.without(gap)
-  }
-
-  if is_blank_at(block, at - 1) and (at == block.items.size or is_blank_at(block, at)) {
-    _ = block.items.remove(at - 1)
-  } else if at == 0 and is_blank_at(block, 0) {
-    _ = block.items.remove(0)
-  }
-}
-
 // A child with no block here comes from an assembly, and is given an empty override.
-fn Layout.find_or_override(self, edit block: Block, name: Str) -> Size {
+fn find_or_override(layout: Layout, edit block: Block, name: Str) -> Size {
   if find_child(block, name) is some(at) { return at }
-  open = @line_for(block, block.items.size, "override {name} \{")
-  close = @line_for(block, block.items.size, "}")
-  @start_paragraph(edit block)
+  open = line_for(layout, block, block.items.size, "override {name} \{")
+  close = line_for(layout, block, block.items.size, "}")
+  layout.start_paragraph(edit block)
   block.items.push(:block(Block { open, items: [], close }))
   block.items.size - 1
 }
@@ -173,14 +99,14 @@ fn says_nothing(block: Block) -> Bool {
 
 // Calls `change` on the block of the part that `names` leads to. It adds the overrides that are
 // needed to get there, and drops any of them that the change leaves empty.
-pub fn Layout.change_at(self, edit block: Block, names: [Text], change: fn(edit Block)) {
+pub fn change_at(layout: Layout, edit block: Block, names: [Text], change: fn(edit Block)) {
   [name, ..] = names else return change(edit block)
-  at = @find_or_override(edit block, name)
+  at = find_or_override(layout, edit block, name)
   :block(inner) = edit block.items[at] else panic("a child is a block")
-  @change_at(edit inner, names[1..], change)
+  change_at(layout, edit inner, names[1..], change)
 
   // A comment above the override is about that part, and mustn't pass to whatever comes next.
-  if says_nothing(inner) and @start_of_comments(block, at) == at {
+  if says_nothing(inner) and start_of_comments(layout, block, at) == at {
     _ = block.items.remove(at)
     close_gap(edit block, at)
   }
@@ -205,7 +131,7 @@ spec fn sets_one_line(before: [Item], after: [Item], at: Int, keyword: Str) -> B
 
 // Makes the block's position or rotation say what `statement` does. Only its words are used, so a
 // line keeps its own comment, and never gets a copy of one in an assembly.
-pub fn Layout.set_statement(self, edit block: Block, statement: Line) {
+pub fn set_statement(layout: Layout, edit block: Block, statement: Line) {
   require not statement.words.is_empty()
 
   claim block.open == (old block).open and block.close == (old block).close
@@ -222,8 +148,8 @@ pub fn Layout.set_statement(self, edit block: Block, statement: Line) {
   }
 
   after_position = find_statement(block, "position").map(at => at + 1)
-  at = @skip_wrapped_comment(block, after_position else 0)
-  line = Line { ..@line_for(block, at, ""), words: statement.words }
+  at = skip_wrapped_comment(layout, block, after_position else 0)
+  line = Line { ..line_for(layout, block, at, ""), words: statement.words }
   block.items.insert(at, :line(line))
 }
 
@@ -243,23 +169,23 @@ pub fn is_pose_line(item: Item) -> Bool {
 
 // Takes the position and the rotation out of the block that `names` leads to. Their comments stay
 // behind, and are no line's.
-pub fn Layout.clear_pose(self, edit vehicle: Block, names: [Text]) {
-  ties = @ties_in(vehicle)
-  @change_at(edit vehicle, names, (edit block) => {
+pub fn clear_pose(layout: Layout, edit vehicle: Block, names: [Text]) {
+  ties = ties_in(layout, vehicle)
+  change_at(layout, edit vehicle, names, (edit block) => {
     while block.items.find_last_where(is_pose_line) is some(at) { take_out(edit block, at) }
   })
 
-  @restore_ties(edit vehicle, ties, _ => false)
+  restore_ties(layout, edit vehicle, ties, _ => false)
 }
 
 // Takes a child out of the block. One that comes from an assembly leaves an `omit` line in its
 // place.
-fn Layout.cut_child(self, edit block: Block, name: Str) -> Clipping {
-  at = @find_or_override(edit block, name)
-  start = @start_of_comments(block, at)
-  end = @skip_wrapped_comment(block, at + 1)
+fn cut_child(layout: Layout, edit block: Block, name: Str) -> Clipping {
+  at = find_or_override(layout, edit block, name)
+  start = start_of_comments(layout, block, at)
+  end = skip_wrapped_comment(layout, block, at + 1)
 
-  omission = @line_for(block, start, "omit {name}")
+  omission = line_for(layout, block, start, "omit {name}")
   (above, below) = (copy block.items[start..at], copy block.items[at + 1..end])
   :block(inner) = block.items.remove(at) else panic("a child is a block")
   block.items.remove_range(start, end - 1)
@@ -273,55 +199,34 @@ fn Layout.cut_child(self, edit block: Block, name: Str) -> Clipping {
 }
 
 // Takes out the part that `names` leads to.
-fn Layout.cut(self, edit vehicle: Block, names: [Text]) -> Clipping {
+fn cut(layout: Layout, edit vehicle: Block, names: [Text]) -> Clipping {
   require not names.is_empty()
 
   var clipping: Clipping? = none
   last = names.size - 1
-  @change_at(
+  change_at(
+    layout,
     edit vehicle,
     names[..last],
-    (edit parent) => clipping = @cut_child(edit parent, names[last]),
+    (edit parent) => clipping = cut_child(layout, edit parent, names[last]),
   )
   clipping else panic("change_at calls its function")
 }
 
-// A line that's indented less than its block, such as a comment in the margin, stays where it is.
-fn reindent_line(edit line: Line, from: Str, to: Str) {
-  claim line.words == (old line).words and line.tail == (old line).tail
-
-  if not line.is_blank() and indent_beyond(line.indent, from) is some(rest) {
-    line.indent = "{to}{rest}"
-  }
-}
-
-fn reindent(edit items: [Item], from: Str, to: Str) {
-  for edit item in items {
-    match edit item {
-      :line(line) => reindent_line(edit line, from, to)
-      :block(block) => {
-        reindent_line(edit block.open, from, to)
-        reindent(edit block.items, from, to)
-        reindent_line(edit block.close, from, to)
-      }
-    }
-  }
-}
-
 // Adds the clipping at the end of the part that `names` leads to.
-fn Layout.paste(self, edit vehicle: Block, names: [Text], clipping: Clipping) {
-  @change_at(edit vehicle, names, (edit parent) => {
+fn paste(layout: Layout, edit vehicle: Block, names: [Text], clipping: Clipping) {
+  change_at(layout, edit vehicle, names, (edit parent) => {
     var items = clipping.above + [Item.block(clipping.block)] + clipping.below
-    reindent(edit items, clipping.block.open.indent, @inner_indent(parent))
-    @start_paragraph(edit parent)
+    reindent(edit items, clipping.block.open.indent, layout.inner_indent(parent))
+    layout.start_paragraph(edit parent)
     parent.items.append(items)
   })
 }
 
 // Moves the part that `from` leads to under the one that `to` does. On the way, `change` is called
 // on its block.
-pub fn Layout.move_block(
-  self,
+pub fn move_block(
+  layout: Layout,
   edit vehicle: Block,
   from: [Text],
   to: [Text],
@@ -329,11 +234,11 @@ pub fn Layout.move_block(
 ) {
   require not from.is_empty()
 
-  ties = @ties_in(vehicle)
-  var clipping = @cut(edit vehicle, from)
+  ties = ties_in(layout, vehicle)
+  var clipping = cut(layout, edit vehicle, from)
   change(edit clipping.block)
-  @paste(edit vehicle, to, clipping)
+  paste(layout, edit vehicle, to, clipping)
 
   // The file's step comes from the vehicle's first part, which may now be another.
-  Layout.of(vehicle).restore_ties(edit vehicle, ties, line => clipping.has(line))
+  restore_ties(Layout.of(vehicle), edit vehicle, ties, line => clipping.has(line))
 }

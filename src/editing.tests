@@ -5,7 +5,8 @@ import ./helpers { source_of }
 fn edited(source: Str, path: Str, change: fn(Layout, edit Block)) -> Text {
   var vehicle = copy Description.read(source).vehicle.block
   layout = Layout.of(vehicle)
-  layout.change_at(
+  change_at(
+    layout,
     edit vehicle,
     path.words().map(name => copy name),
     (edit block) => change(layout, edit block),
@@ -14,7 +15,7 @@ fn edited(source: Str, path: Str, change: fn(Layout, edit Block)) -> Text {
 }
 
 fn with_statement(source: Str, path: Str, statement: Str) -> Text {
-  edited(source, path, (layout, edit block) => layout.set_statement(edit block, Line(statement)))
+  edited(source, path, (layout, edit block) => set_statement(layout, edit block, Line(statement)))
 }
 
 test "a statement keeps its own comment, and a position goes before a rotation" {
@@ -46,7 +47,7 @@ test "an empty override is dropped, unless it has a comment" {
 fn moved(source: Str, from: Str, to: Str) -> Text {
   edited(source, "", (layout, edit vehicle) => {
     parent = split_path(to).filter(name => name != "")
-    layout.move_block(edit vehicle, split_path(from), parent, _ => {})
+    move_block(layout, edit vehicle, split_path(from), parent, _ => {})
   })
 }
 
@@ -130,7 +131,7 @@ test "a comment that lines up with a part is that part's, however unevenly they'
 fn cleared(lines: Str) -> Text {
   (start, end) = ("vehicle v \{\n m a uses p \{\n", " }\n}")
   source = start + lines.replace("[", "\{").replace("]", "}").replace("|", "\n") + end
-  text = edited(source, "", (layout, edit vehicle) => layout.clear_pose(edit vehicle, ["a", "b"]))
+  text = edited(source, "", (layout, edit vehicle) => clear_pose(layout, edit vehicle, ["a", "b"]))
   text.trim_prefix(start).trim_suffix(end).replace("\{", "[").replace("}", "]").replace("\n", "|")
 }
 

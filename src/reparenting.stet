@@ -1,6 +1,7 @@
 // Gives a part a new parent, and leaves it where it is on the vehicle.
 import ./checks
-import ./editing { Layout, child, is_override }
+import ./editing { child, is_override, move_block, set_statement }
+import ./editing/layout { Layout }
 import ./header { is_within }
 import ./lines { Line }
 import ./outline { Block }
@@ -45,7 +46,7 @@ fn moved_vehicle(rig: Rig, part: [Text], parent: [Text], name: Text) -> Block {
   var vehicle = copy rig.description.vehicle.block
   layout = Layout.of(vehicle)
   definition = definition_of(vehicle, part[1..])
-  layout.move_block(edit vehicle, part[1..], parent[1..], (edit block) => {
+  move_block(layout, edit vehicle, part[1..], parent[1..], (edit block) => {
     if is_override(block) {
       // What's mounted on the part still comes from the assembly, and keeps its overrides.
       origin = definition else panic("an override is inside an instance")
@@ -54,7 +55,7 @@ fn moved_vehicle(rig: Rig, part: [Text], parent: [Text], name: Text) -> Block {
       block.open.words[1].text = name
     }
 
-    for statement in statements(rig, part, parent) { layout.set_statement(edit block, statement) }
+    for statement in statements(rig, part, parent) { set_statement(layout, edit block, statement) }
   })
 
   vehicle

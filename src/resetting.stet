@@ -1,6 +1,7 @@
 // Takes a part's calibration back, so that it follows its assembly again.
 import ./checks
-import ./editing { Layout, child, is_override, is_pose_line }
+import ./editing { child, clear_pose, is_override, is_pose_line }
+import ./editing/layout { Layout }
 import ./outline { Block }
 import ./refusal { Refusal }
 import ./rig { Rig }
@@ -51,7 +52,7 @@ pub fn reset(rig: Rig, part: [Text]) -> Text {
     :declaration if part.size == 1 => fail Refusal.reset_of_vehicle
     :declaration => fail Refusal.reset_of_declared
     :assembly => return rig.description.source
-    :override => Layout.of(vehicle).clear_pose(edit vehicle, part[1..])
+    :override => clear_pose(Layout.of(vehicle), edit vehicle, part[1..])
   }
 
   text = rig.description.with_vehicle(vehicle)
