@@ -1,7 +1,6 @@
 // Changes to a vehicle's blocks, laid out as the rest of the file is.
-part comments
-
-import ./editing/layout { Layout, close_gap, columns, is_blank_at, reindent }
+import ./editing/comments { Comments, Ties, new_line_at, untied_comment }
+import ./editing/layout { Layout, close_gap, reindent }
 import ./lines { Line }
 import ./outline { Block, Item }
 
@@ -10,59 +9,9 @@ data Clipping { above: List<Item>, block: Block, below: List<Item> }
 
 // Returns whether the line, as it was read from the file, is one of the clipping's.
 fn Clipping.has(self, line: Line) -> Bool {
-  first = if @above.first() is some(item) { first_line(item).number } else { @block.open.number }
-  last = if @below.last() is some(item) { first_line(item).number } else { @block.close.number }
+  first = if @above.first() is some(item) { item.first_line().number } else { @block.open.number }
+  last = if @below.last() is some(item) { item.first_line().number } else { @block.close.number }
   first <= line.number <= last
-}
-
-fn is_comment_at(block: Block, at: Int) -> Bool {
-  block.items.get(at) is some(:line(line)) and line.is_comment()
-}
-
-// Returns the line that's directly above the block's item at `at`.
-fn line_above(block: Block, at: Size) -> read Line {
-  if at == 0 { return block.open }
-  match block.items[at - 1] {
-    :line(line) => line
-    :block(inner) => inner.close
-  }
-}
-
-// A comment at the end of a line may be wrapped onto the lines below, which are then indented
-// further than the code that comes next. Returns the first position from `at` that isn't one of
-// them.
-fn skip_wrapped_comment(layout: Layout, block: Block, at: Size) -> Size {
-  if line_above(block, at).comment() is none { return at }
-  code_columns = columns(layout.code_indent(block, at))
-  var end = at
-  while block.items.get(end) is some(:line(line))
-      and line.is_comment()
-      and columns(line.indent) > code_columns {
-    end += 1
-  }
-
-  end
-}
-
-// Returns where the comments directly above the item at `at` start, leaving out any that finish
-// another line's.
-fn start_of_comments(layout: Layout, block: Block, at: Size) -> Size {
-  var start = at
-  while is_comment_at(block, start - 1) { start -= 1 }
-  skip_wrapped_comment(layout, block, start)
-}
-
-// Returns a line to put in at `at`. It has the block's usual indent, unless a wrapped comment above
-// it needs to be further in than that.
-fn line_for(layout: Layout, block: Block, at: Size, code: Str) -> Line {
-  var start = at
-  while is_comment_at(block, start - 1) or is_blank_at(block, start - 1) { start -= 1 }
-  usual = layout.inner_indent(block)
-  fits = block.items[start..skip_wrapped_comment(layout, block, start)].all(
-    item => item is :line(line) and columns(line.indent) > columns(usual)
-  )
-  indent = if fits { usual } else { layout.code_indent(block, at) }
-  layout.line(indent, code)
 }
 
 fn find_statement(block: Block, keyword: Str) -> Size? {
@@ -81,8 +30,8 @@ pub fn child(block: Block, name: Str) -> read Block? {
 // A child with no block here comes from an assembly, and is given an empty override.
 fn find_or_override(layout: Layout, edit block: Block, name: Str) -> Size {
   if find_child(block, name) is some(at) { return at }
-  open = line_for(layout, block, block.items.size, "override {name} \{")
-  close = line_for(layout, block, block.items.size, "}")
+  open = new_line_at(layout, block, block.items.size, "override {name} \{")
+  close = new_line_at(layout, block, block.items.size, "}")
   layout.start_paragraph(edit block)
   block.items.push(:block(Block { open, items: [], close }))
   block.items.size - 1
@@ -106,7 +55,7 @@ pub fn change_at(layout: Layout, edit block: Block, names: [Text], change: fn(ed
   change_at(layout, edit inner, names[1..], change)
 
   // A comment above the override is about that part, and mustn't pass to whatever comes next.
-  if says_nothing(inner) and start_of_comments(layout, block, at) == at {
+  if says_nothing(inner) and Comments.around(layout, block, at).heading == at {
     _ = block.items.remove(at)
     close_gap(edit block, at)
   }
@@ -148,15 +97,15 @@ pub fn set_statement(layout: Layout, edit block: Block, statement: Line) {
   }
 
   after_position = find_statement(block, "position").map(at => at + 1)
-  at = skip_wrapped_comment(layout, block, after_position else 0)
-  line = Line { ..line_for(layout, block, at, ""), words: statement.words }
+  at = Comments.around(layout, block, after_position else 0).wrap_end
+  line = Line { ..new_line_at(layout, block, at, ""), words: statement.words }
   block.items.insert(at, :line(line))
 }
 
 // Takes out a statement. Its comment stays behind.
 fn take_out(edit block: Block, at: Size) {
   if block.items[at] is :line(line) and line.comment() is not none {
-    block.items[at] = :line(Line(line.indent + line.tail.trim_start()))
+    block.items[at] = :line(untied_comment(line))
   } else {
     _ = block.items.remove(at)
     close_gap(edit block, at)
@@ -170,22 +119,22 @@ pub fn is_pose_line(item: Item) -> Bool {
 // Takes the position and the rotation out of the block that `names` leads to. Their comments stay
 // behind, and are no line's.
 pub fn clear_pose(layout: Layout, edit vehicle: Block, names: [Text]) {
-  ties = ties_in(layout, vehicle)
+  ties = Ties.of(vehicle)
   change_at(layout, edit vehicle, names, (edit block) => {
     while block.items.find_last_where(is_pose_line) is some(at) { take_out(edit block, at) }
   })
 
-  restore_ties(layout, edit vehicle, ties, _ => false)
+  ties.restore(edit vehicle, _ => false)
 }
 
 // Takes a child out of the block. One that comes from an assembly leaves an `omit` line in its
 // place.
 fn cut_child(layout: Layout, edit block: Block, name: Str) -> Clipping {
   at = find_or_override(layout, edit block, name)
-  start = start_of_comments(layout, block, at)
-  end = skip_wrapped_comment(layout, block, at + 1)
+  start = Comments.around(layout, block, at).heading
+  end = Comments.around(layout, block, at + 1).wrap_end
 
-  omission = line_for(layout, block, start, "omit {name}")
+  omission = new_line_at(layout, block, start, "omit {name}")
   (above, below) = (copy block.items[start..at], copy block.items[at + 1..end])
   :block(inner) = block.items.remove(at) else panic("a child is a block")
   block.items.remove_range(start, end - 1)
@@ -234,11 +183,9 @@ pub fn move_block(
 ) {
   require not from.is_empty()
 
-  ties = ties_in(layout, vehicle)
+  ties = Ties.of(vehicle)
   var clipping = cut(layout, edit vehicle, from)
   change(edit clipping.block)
   paste(layout, edit vehicle, to, clipping)
-
-  // The file's step comes from the vehicle's first part, which may now be another.
-  restore_ties(Layout.of(vehicle), edit vehicle, ties, line => clipping.has(line))
+  ties.restore(edit vehicle, line => clipping.has(line))
 }

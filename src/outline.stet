@@ -7,6 +7,13 @@ pub const max_nesting = 1000
 pub data Block { open: Line, items: List<Item>, close: Line }
 pub type Item = line(Line) | block(Block)
 
+pub fn Item.first_line(self) -> read Line {
+  match self {
+    :line(line) => line
+    :block(block) => block.open
+  }
+}
+
 pub spec fn Item.bytes(self) -> [u8] {
   match self {
     :line(line) => line.bytes()
