@@ -3,8 +3,9 @@ import ./calibration { Measurement, rounding_tolerance }
 import ./carriers
 import ./checks
 import ./drafting { Draft }
-import ./editing { change_at, set_statement }
 import ./editing/layout { Layout }
+import ./editing/overrides { change_at }
+import ./editing/statements { set_statement }
 import ./geometry { Pose, Tolerance }
 import ./header { PartPath }
 import ./lines { Line }

@@ -1,8 +1,9 @@
 // Writes a part's measured pose into a description.
 import ./checks
 import ./drafting { Draft }
-import ./editing { change_at, set_statement }
 import ./editing/layout { Layout }
+import ./editing/overrides { change_at }
+import ./editing/statements { set_statement }
 import ./geometry { Pose, Tolerance, default_tolerance }
 import ./header { PartPath, is_within }
 import ./lines { Line }

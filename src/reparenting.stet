@@ -1,7 +1,9 @@
 // Gives a part a new parent, and leaves it where it is on the vehicle.
 import ./checks
-import ./editing { child, is_override, move_block, set_statement }
+import ./editing/clippings { move_block }
 import ./editing/layout { Layout }
+import ./editing/overrides { child, is_override }
+import ./editing/statements { set_statement }
 import ./header { is_within }
 import ./lines { Line }
 import ./outline { Block }

@@ -1,7 +1,8 @@
 // Takes a part's calibration back, so that it follows its assembly again.
 import ./checks
-import ./editing { child, clear_pose, is_override, is_pose_line }
 import ./editing/layout { Layout }
+import ./editing/overrides { child, is_override }
+import ./editing/statements { clear_pose, is_pose_line }
 import ./outline { Block }
 import ./refusal { Refusal }
 import ./rig { Rig }
