@@ -1,13 +1,10 @@
 // Writes a part's measured pose into a description.
 import ./checks
 import ./drafting { Draft }
-import ./editing/layout { Layout }
-import ./editing/overrides { change_at }
-import ./editing/statements { set_statement }
+import ./editing/statements { with_statements }
 import ./geometry { Pose, Tolerance, default_tolerance }
 import ./header { PartPath, is_within }
 import ./lines { Line }
-import ./outline { Block }
 import ./position { Position }
 import ./refusal { Refusal }
 import ./rig { Rig }
@@ -66,7 +63,7 @@ pub fn rounding_tolerance(stated: Tolerance) -> Tolerance {
 
 // Returns the lines that say what was measured. Each is written as the part's own is, or else as
 // the measurement was.
-pub fn statements(
+pub fn measured_lines(
   draft: Draft,
   path: [Text],
   measurement: Measurement,
@@ -91,21 +88,6 @@ pub fn statements(
   }
 
   all
-}
-
-// A part that comes from an assembly gets an override even if it's just where the assembly puts it,
-// so that a later change to the assembly can't undo the measurement.
-fn calibrated_vehicle(rig: Rig, part: [Text], measurement: Measurement) -> Block {
-  var vehicle = copy rig.description.vehicle.block
-  layout = Layout.of(vehicle)
-  slack = rig.get(part).slack(rounding_tolerance(rig.description.tolerance))
-  change_at(layout, edit vehicle, part[1..], (edit block) => {
-    for statement in statements(Draft.of(rig), part, measurement, slack) {
-      set_statement(layout, edit block, statement)
-    }
-  })
-
-  vehicle
 }
 
 // Returns whether the part is now where it was measured, and whatever wasn't measured is as it was.
@@ -142,7 +124,10 @@ pub fn calibrate(rig: Rig, part: [Text], measurement: Measurement) -> Text {
     fail Refusal.reference_moves
   }
 
-  text = rig.description.with_vehicle(calibrated_vehicle(rig, part, measurement))
+  slack = rig.get(part).slack(rounding_tolerance(rig.description.tolerance))
+  var statements = Map<PartPath, List<Line>>()
+  statements[part] = measured_lines(Draft.of(rig), part, measurement, slack)
+  text = rig.description.with_vehicle(with_statements(rig.description.vehicle.block, statements))
   after = checks.read_back(text, rig)
   if not checks.changes_only(rig, after, [part]) { panic("a calibration changed another part") }
   if not is_as_measured(rig, after, part, measurement) { fail Refusal.out_of_tolerance }

@@ -7,7 +7,7 @@ import ./rotation { Rotation }
 import ./steps { Step }
 
 // Returns the lines to write on the step's adjusted part.
-pub fn statements(draft: Draft, step: Step, slack: Tolerance) -> List<Line> {
+pub fn carrier_lines(draft: Draft, step: Step, slack: Tolerance) -> List<Line> {
   carrier = draft.get(step.adjusted).part
   frame = draft.relative_pose(step.reference, step.adjusted[..step.adjusted.size - 1])
   arm = draft.relative_pose(step.part, step.adjusted)

@@ -15,7 +15,7 @@ import ./rules
 
 // Returns the lines that place the part under `parent`. A line that the part didn't have is only
 // added if it's needed.
-fn statements(rig: Rig, path: [Text], parent: [Text]) -> List<Line> {
+fn lines_under(rig: Rig, path: [Text], parent: [Text]) -> List<Line> {
   part = rig.get(path).part
   pose = rig.relative_pose(path, parent)
   slack = rig.get(path).slack(rig.description.tolerance)
@@ -57,7 +57,7 @@ fn moved_vehicle(rig: Rig, part: [Text], parent: [Text], name: Text) -> Block {
       block.open.words[1].text = name
     }
 
-    for statement in statements(rig, part, parent) { set_statement(layout, edit block, statement) }
+    for statement in lines_under(rig, part, parent) { set_statement(layout, edit block, statement) }
   })
 
   vehicle

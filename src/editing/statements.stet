@@ -1,4 +1,5 @@
 // Writes a block's position and rotation, and takes them out.
+import ../header { PartPath }
 import ../lines { Line }
 import ../outline { Block, Item }
 import ./comments { Comments, Ties, new_line_at, untied_comment }
@@ -48,6 +49,20 @@ pub fn set_statement(layout: Layout, edit block: Block, statement: Line) {
   at = Comments.around(layout, block, after_position else 0).wrap_end
   line = Line { ..new_line_at(layout, block, at, ""), words: statement.words }
   block.items.insert(at, :line(line))
+}
+
+// Returns the vehicle with each part's statements written in. A part that comes from an assembly
+// gets an override even if it's just where the assembly puts it, so that a later change to the
+// assembly can't undo a measurement.
+pub fn with_statements(take vehicle: Block, by_part: Map<PartPath, List<Line>>) -> Block {
+  layout = Layout.of(vehicle)
+  for path, statements in by_part {
+    change_at(layout, edit vehicle, path[1..], (edit block) => {
+      for statement in statements { set_statement(layout, edit block, statement) }
+    })
+  }
+
+  vehicle
 }
 
 // Takes out a statement. Its comment stays behind.
