@@ -4,7 +4,7 @@ import ./runs { Run }
 
 fn applied(source: Str, run: Str) -> Text {
   rig = Rig.read(source)
-  steps = Run.read(source_of(run)).measures.map(measure => Step(rig, measure))
+  steps = Run.read(source_of(run)).blocks.map(block => Step(rig, block))
   apply(rig, steps).description.source
 }
 

@@ -1,7 +1,7 @@
-// Writes a part's measured pose into a description.
+// One measurement of one part, and the lines that make it hold. `calibrate` writes one of these
+// into a description, and a run writes one for each of its blocks.
 import ./checks
 import ./drafting { Draft }
-import ./editing/statements { with_statements }
 import ./geometry { Pose, Tolerance, default_tolerance }
 import ./header { PartPath, is_within }
 import ./lines { Line }
@@ -11,24 +11,58 @@ import ./rig { Rig }
 import ./rotation { Rotation }
 import ./rules
 
-// What wasn't measured stays as it is. With no reference, it was measured from the part's parent.
-pub data Measurement {
-  position: Position? = none,
-  rotation: Rotation? = none,
-  reference: PartPath? = none,
+// What wasn't measured stays as it is.
+pub data Measurement { position: Position? = none, rotation: Rotation? = none }
+
+pub type Calibration {
+  pub readonly part: PartPath,
+  pub readonly reference: PartPath,  // What the part was measured from.
+  pub readonly adjusted: PartPath,   // The part that it rewrites.
+  pub readonly measurement: Measurement,
+}
+  // What's rewritten isn't the vehicle, and moves the measured part but not the reference.
+  claim @adjusted.size > 1
+  claim rules.is_at_or_below(@part, @adjusted) and not rules.is_at_or_below(@reference, @adjusted)
+
+// With no reference, the part was measured from its parent.
+pub fn Calibration.new(
+  take part: PartPath,
+  reference: PartPath?,
+  take adjusted: PartPath,
+  measurement: Measurement,
+) -> Calibration {
+  claim if succeeds {
+    result.part == old part
+      and result.reference == rules.measured_from(old part, reference)
+      and result.adjusted == old adjusted
+      and identical(result.measurement, measurement)
+  }
+
+  claim if fails Refusal(:reference_moves) {
+    reference is some(path) and rules.is_at_or_below(path, old adjusted)
+  }
+
+  if adjusted.size <= 1 { fail Refusal.whole_vehicle }
+  if not is_within(part, adjusted) { fail Refusal.not_a_carrier }
+  from: PartPath = reference else part[..part.size - 1]
+  if is_within(from, adjusted) {
+    fail if reference is none { Refusal.parent_moves } else { Refusal.reference_moves }
+  }
+
+  Calibration { part, reference: from, adjusted, measurement }
 }
 
-// Seen from the reference, the part is as measured, and as it was in whatever wasn't measured. This
-// is for claims, and is kept apart from `is_as_measured` so that one slip can't weaken both.
-spec fn Measurement.is_met(self, before: Rig, after: Rig, part: [Text]) -> Bool {
-  if part.is_empty() { return false }
-  reference = if @reference is some(path) { path[..] } else { part[..part.size - 1] }
-  was = rules.pose_from(before, reference, part) else return false
-  now = rules.pose_from(after, reference, part) else return false
-  at = if @position is some(measured) { measured.offset() } else { was.at }
-  turn = if @rotation is some(measured) { measured.turn } else { was.turn }
-  tolerance = before.description.tolerance
-  rules.is_near(now.at, at, tolerance) and rules.is_aligned(now.turn, turn, tolerance)
+// A loose tolerance is no reason to throw away digits that someone has measured.
+pub fn rounding_tolerance(stated: Tolerance) -> Tolerance {
+  claim if stated.distance > 0.0 {
+    0.0 < result.distance <= stated.distance and result.distance <= default_tolerance.distance
+  }
+
+  claim if stated.angle > 0.0 {
+    0.0 < result.angle <= stated.angle and result.angle <= default_tolerance.angle
+  }
+
+  stated.finer(default_tolerance)
 }
 
 // `frame` is the reference's pose relative to the part's parent, or none if it's the parent itself.
@@ -48,41 +82,18 @@ fn rotation_line(current: Rotation, measured: Rotation, frame: Pose?, slack: F64
   current.transcribed(measured) else current.rewritten(measured.turn, slack)
 }
 
-// A loose tolerance is no reason to throw away digits that someone has measured.
-pub fn rounding_tolerance(stated: Tolerance) -> Tolerance {
-  claim if stated.distance > 0.0 {
-    0.0 < result.distance <= stated.distance and result.distance <= default_tolerance.distance
-  }
-
-  claim if stated.angle > 0.0 {
-    0.0 < result.angle <= stated.angle and result.angle <= default_tolerance.angle
-  }
-
-  stated.finer(default_tolerance)
-}
-
-// Returns the lines that say what was measured. Each is written as the part's own is, or else as
-// the measurement was.
-pub fn measured_lines(
-  draft: Draft,
-  path: [Text],
-  measurement: Measurement,
-  slack: Tolerance,
-) -> List<Line> {
-  part = draft.get(path).part
-  parent = path[..path.size - 1]
-  frame: Pose? = if measurement.reference is some(reference) and reference != parent {
-    draft.relative_pose(reference, parent)
-  } else {
-    none
-  }
+// Each line is written as the part's own is, or else as the measurement was.
+fn Calibration.own_lines(self, draft: Draft, slack: Tolerance) -> List<Line> {
+  part = draft.get(@part).part
+  parent = @part[..@part.size - 1]
+  frame: Pose? = if @reference == parent { none } else { draft.relative_pose(@reference, parent) }
 
   var all = List<Line>()
-  if measurement.position is some(measured) {
+  if @measurement.position is some(measured) {
     all.push(position_line(part.position else measured, measured, frame, slack.distance))
   }
 
-  if measurement.rotation is some(measured) {
+  if @measurement.rotation is some(measured) {
     current = part.rotation else measured.as_pattern()
     all.push(rotation_line(current, measured, frame, slack.angle))
   }
@@ -90,46 +101,67 @@ pub fn measured_lines(
   all
 }
 
-// Returns whether the part is now where it was measured, and whatever wasn't measured is as it was.
-fn is_as_measured(before: Rig, after: Rig, part: [Text], measurement: Measurement) -> Bool {
-  claim if not part.is_empty() { result == measurement.is_met(before, after, part) }
+// Moves the part that carries the measured one, until that's as measured.
+fn Calibration.carrier_lines(self, draft: Draft, slack: Tolerance) -> List<Line> {
+  carrier = draft.get(@adjusted).part
+  frame = draft.relative_pose(@reference, @adjusted[..@adjusted.size - 1])
+  arm = draft.relative_pose(@part, @adjusted)
+  was = carrier.local_pose()
+  var all = List<Line>(), turn = was.turn
 
-  reference: PartPath = measurement.reference else part[..part.size - 1]
-  was = before.relative_pose(part, reference)
-  expected = Pose {
-    at: measurement.position?.offset() else was.at,
-    turn: measurement.rotation?.turn else was.turn,
+  if @measurement.rotation is some(measured) {
+    exact = frame.turn.times(measured.turn).times(arm.turn.inverse())
+    line = (carrier.rotation else measured.as_pattern()).rewritten(exact, slack.angle)
+    all.push(line)
+
+    // The position goes by the rounded angles. So if they stay as they are, there's no swing.
+    turn = (Rotation.read(line) catch _ { panic("a rewritten line is a rotation") }).turn
   }
 
-  checks.is_close(after.relative_pose(part, reference), expected, before.description.tolerance)
+  origin = match @measurement.position {
+    some(measured) => frame.transform_point(measured.offset())
+    none => was.transform_point(arm.at)
+  }
+
+  current = carrier.position else @measurement.position else Position.zero(:meter)
+  line = current.rewritten(origin - turn.rotate(arm.at), slack.distance)
+  if @measurement.position is not none or line != current.line { all.push(line) }
+  all
 }
 
-// Returns the description's new text.
-pub fn calibrate(rig: Rig, part: [Text], measurement: Measurement) -> Text {
-  // A part is never measured from what moves with it, and no other reference is refused for that.
-  spec moves_too = measurement.reference is some(path) and rules.is_at_or_below(path, part)
-  claim if moves_too { fails }
-  claim if fails Refusal(:reference_moves) { moves_too }
+// Returns the lines to write on the adjusted part.
+pub fn Calibration.statements(self, draft: Draft, slack: Tolerance) -> List<Line> {
+  if @adjusted == @part { @own_lines(draft, slack) } else { @carrier_lines(draft, slack) }
+}
 
-  claim if succeeds { rig.description.is_kept_outside_vehicle(result.bytes) }
-  claim if succeeds {
-    printed = Rig.read(result)
-    rules.leaves_others_alone(rig, printed, [part])
-      and measurement.is_met(rig, printed, part)
-      and rules.keeps_comments(rig.description.source, result)
+// These two are for claims, and are kept apart from `is_as_measured` so that one slip can't weaken
+// both. Seen from the reference, the part is as measured.
+pub spec fn Calibration.holds_in(self, rig: Rig, tolerance: Tolerance) -> Bool {
+  now = rules.pose_from(rig, @reference, @part) else return false
+  Measurement { position, rotation } = @measurement
+  is_placed = if position is some(measured) { rules.is_near(now.at, measured.offset(), tolerance) }
+  is_placed
+    and if rotation is some(measured) { rules.is_aligned(now.turn, measured.turn, tolerance) }
+}
+
+// `now` is as measured, and is like `was` in whatever wasn't measured.
+pub spec fn Measurement.is_met(self, was: Pose, now: Pose, tolerance: Tolerance) -> Bool {
+  at = if @position is some(measured) { measured.offset() } else { was.at }
+  turn = if @rotation is some(measured) { measured.turn } else { was.turn }
+  rules.is_near(now.at, at, tolerance) and rules.is_aligned(now.turn, turn, tolerance)
+}
+
+// Returns whether the part is now where it was measured, and whatever wasn't measured is as it was.
+// `was` is along the reference's axes.
+pub fn Calibration.is_as_measured(self, was: Pose, after: Rig, tolerance: Tolerance) -> Bool {
+  claim rules.pose_from(after, @reference, @part) is some(now)
+    and result == @measurement.is_met(was, now, tolerance)
+  claim if result { @holds_in(after, tolerance) }
+
+  expected = Pose {
+    at: @measurement.position?.offset() else was.at,
+    turn: @measurement.rotation?.turn else was.turn,
   }
 
-  if part.size <= 1 { fail Refusal.whole_vehicle }
-  if measurement.reference is some(reference) and is_within(reference, part) {
-    fail Refusal.reference_moves
-  }
-
-  slack = rig.get(part).slack(rounding_tolerance(rig.description.tolerance))
-  var statements = Map<PartPath, List<Line>>()
-  statements[part] = measured_lines(Draft.of(rig), part, measurement, slack)
-  text = rig.description.with_vehicle(with_statements(rig.description.vehicle.block, statements))
-  after = checks.read_back(text, rig)
-  if not checks.changes_only(rig, after, [part]) { panic("a calibration changed another part") }
-  if not is_as_measured(rig, after, part, measurement) { fail Refusal.out_of_tolerance }
-  text
+  checks.is_close(after.relative_pose(@part, @reference), expected, tolerance)
 }

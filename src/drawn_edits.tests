@@ -2,7 +2,8 @@
 // own tolerance, and none that's fair may be refused. model.tests follows the error over a whole
 // series.
 import random { Rng }
-import ./calibration { Measurement, calibrate }
+import ./calibrating { calibrate }
+import ./calibration { Measurement }
 import ./drawn_poses { angles, draw_position, draw_rotation, lengths, meaning, pick }
 import ./drawn_rigs { DrawnRig, ModelPart, draw_rig, names, usual_tolerance }
 import ./geometry { Tolerance }
@@ -60,8 +61,8 @@ fn try_move(edit rng: Rng, rig: Rig, model: DrawnRig, from: PartPath) -> Edit? {
 // Measures a position, a rotation or both, from the parent or from any part.
 fn try_calibration(edit rng: Rng, rig: Rig, model: DrawnRig, path: PartPath) -> Edit? {
   var measurement = Measurement {}
-  if rng.chance(0.6) { measurement.reference = pick(edit rng, model.parts).path }
-  reference = measurement.reference else parent_of(path)
+  named: PartPath? = if rng.chance(0.6) { pick(edit rng, model.parts).path } else { none }
+  reference = named else parent_of(path)
   (frame, was) = (pose_of(model.parts, reference), pose_of(model.parts, path))
 
   var measured = frame.inverse().times(was)
@@ -79,7 +80,7 @@ fn try_calibration(edit rng: Rng, rig: Rig, model: DrawnRig, path: PartPath) -> 
   }
 
   if is_on(reference, path) {
-    expect calibrate(rig, path, measurement) fails Refusal(:reference_moves)
+    expect calibrate(rig, path, named, measurement) fails Refusal(:reference_moves)
     return none
   }
 
@@ -97,7 +98,7 @@ fn try_calibration(edit rng: Rng, rig: Rig, model: DrawnRig, path: PartPath) -> 
     angle: min(model.tolerance.angle, usual_tolerance.angle),
   }
 
-  text = calibrate(rig, path, measurement)
+  text = calibrate(rig, path, named, measurement)
   Edit { from: path, to: path, measurement, text, expected, tolerance }
 }
 

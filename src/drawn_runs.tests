@@ -2,7 +2,7 @@
 // refusal by comparing every measurement with every other.
 import random { Rng }
 import ./applying { apply }
-import ./calibration { Measurement, calibrate }
+import ./calibrating { calibrate }
 import ./drawn_edits { is_on, parent_of, pose_of }
 import ./drawn_poses { Statement, draw_position, draw_rotation, pick }
 import ./drawn_rigs { DrawnRig, draw_rig, usual_tolerance }
@@ -80,7 +80,7 @@ pub fn draw_fair_run(edit rng: Rng, model: DrawnRig) -> List<DrawnBlock> {
 
 pub fn applied(rig: Rig, blocks: [DrawnBlock]) -> Rig {
   run = Run.read(blocks.map(block => block.text()).join(""))
-  apply(rig, run.measures.map(measure => Step(rig, measure)))
+  apply(rig, run.blocks.map(block => Step(rig, block)))
 }
 
 fn placed(rig: Rig, path: [Text]) -> Matrix { Matrix.of_pose(rig.get(path).on_vehicle) }
@@ -140,15 +140,9 @@ test "a lone block that adjusts its own part is a calibration" (seed: u64) {
   for _ in 0..6 {
     block = draw_block(edit rng, model)
     if block.adjusted != block.part { continue }
-    run = Run.read(block.text())
-    measure = run.measures[0]
-    measurement = Measurement {
-      position: measure.position,
-      rotation: measure.rotation,
-      reference: block.reference,
-    }
-
-    expect applied(rig, [block]).description.source == calibrate(rig, block.part, measurement)
+    measurement = Run.read(block.text()).blocks[0].measurement
+    expect applied(rig, [block]).description.source
+      == calibrate(rig, block.part, block.reference, measurement)
   }
 }
 

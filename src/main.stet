@@ -3,8 +3,9 @@ import cli
 import io
 import system
 import ./applying { apply }
-import ./calibration { Measurement, calibrate }
-import ./header { is_name }
+import ./calibrating { calibrate }
+import ./calibration { Measurement }
+import ./header { PartPath, is_name }
 import ./lines { Line, Mistake, check_line_breaks }
 import ./movement
 import ./numbers { Dimension, UnknownUnit }
@@ -115,10 +116,10 @@ fn run_calibrate(rig: Rig, part: Str, options: Calibrate) -> Text {
   measurement = Measurement {
     position: read_option("position", options.position, Position.read),
     rotation: read_option("rotation", options.rotation, Rotation.read),
-    reference: if options.relative_to is some(name) { rig.find(name) } else { none },
   }
 
-  calibrate(rig, rig.find(part), measurement)
+  reference: PartPath? = if options.relative_to is some(name) { rig.find(name) } else { none }
+  calibrate(rig, rig.find(part), reference, measurement)
 }
 
 fn run_reset(rig: Rig, part: Str) -> Text { reset(rig, rig.find(part)) }
@@ -134,7 +135,7 @@ fn answer_run(rig: Rig, measured: Run, options: Apply) -> Text {
     movement.keeps_limit(rig, Rig.read(result), limit)
   }
 
-  after = apply(rig, measured.measures.map(measure => Step(rig, measure)))
+  after = apply(rig, measured.blocks.map(block => Step(rig, block)))
   if options.report { return movement.report(rig, after, measured.limit) }
   if measured.limit is some(limit) { movement.check_limit(rig, after, limit) }
   after.description.source

@@ -1,6 +1,7 @@
 // Builds random descriptions, edits them at random, and compares each result with a plain model.
 // The model is a flat list of parts and their matrices, and uses none of the program's geometry.
-import ./calibration { Measurement, calibrate }
+import ./calibrating { calibrate }
+import ./calibration { Measurement }
 import ./geometry { Vector }
 import ./helpers { source_of }
 import ./lines { Line }
@@ -132,11 +133,11 @@ fn try_calibration(
   measurement = Measurement {
     position: Position.read(Line(sample.position())),
     rotation: Rotation.read(Line(sample.rotation().0)),
-    reference: rig.find(reference.path),
   }
 
+  (path, from) = (rig.find(part.path), rig.find(reference.path))
   if reference.is_on(part) {
-    expect calibrate(rig, rig.find(part.path), measurement) fails Refusal(:reference_moves)
+    expect calibrate(rig, path, from, measurement) fails Refusal(:reference_moves)
     return rig.description.source
   }
 
@@ -145,7 +146,7 @@ fn try_calibration(
     if entry.is_on(part) { entry.on_vehicle = shift.times(entry.on_vehicle) }
   }
 
-  calibrate(rig, rig.find(part.path), measurement)
+  calibrate(rig, path, from, measurement)
 }
 
 test "any series of edits agrees with the model" (samples: [Sample; 6], steps: List<Step>) {

@@ -1,5 +1,6 @@
 // Puts a run's measurements in an order in which none undoes another.
 import graph { Graph }
+import ./calibration { Calibration }
 import ./header { PartPath, is_within }
 import ./rig { Rig }
 import ./steps { Step }
@@ -20,11 +21,12 @@ fn Conflict.message(self) -> Text {
 
 pub fn Conflicts.message(self) -> Text { @all.map(conflict => conflict.message()).join("; ") }
 
-// Returns the parts that carry the step's measured part or its reference, but not both. Each of
-// those two counts as carrying itself.
-fn links(step: Step) -> List<PartPath> {
+// Returns the parts that carry the measured part or the reference, but not both. Each of those
+// two counts as carrying itself.
+fn links(calibration: Calibration) -> List<PartPath> {
+  (part, reference) = (calibration.part, calibration.reference)
   var all = List<PartPath>()
-  for (end, other_end) in [(step.part, step.reference), (step.reference, step.part)] {
+  for (end, other_end) in [(part, reference), (reference, part)] {
     for size in reverse 1..=end.size {
       if is_within(other_end, end[..size]) { break }
       all.push(end[..size])
@@ -37,11 +39,13 @@ fn links(step: Step) -> List<PartPath> {
 // Returns the steps with each after all that it waits for. Otherwise they go by the order of the
 // parts that they rewrite, so the order that they came in makes no difference.
 pub fn in_order(rig: Rig, steps: [Step]) -> List<Step> {
-  sorted = steps.sorted_by(step => rig.parts.position(step.adjusted) else panic("the rig has it"))
-  by_part = sorted.group_by(step => copy step.adjusted)
+  sorted = steps.sorted_by(
+    step => rig.parts.position(step.calibration.adjusted) else panic("the rig has it")
+  )
+  by_part = sorted.group_by(step => copy step.calibration.adjusted)
   waits = Graph.filled_by(by_part.size, (edges, node) => {
     for step in by_part.value_at(node) {
-      edges.add_all(links(step).filter_map(link => by_part.position(link)))
+      edges.add_all(links(step.calibration).filter_map(link => by_part.position(link)))
     }
   })
 

@@ -12,7 +12,7 @@ fn order_of(measurements: Str) -> Text {
     "measure {part} from {reference} [ position 0 0 0 m; adjust {adjusted} ]"
   })
 
-  steps = Run.read(source_of(blocks.join(""))).measures.map(measure => Step(rig, measure))
+  steps = Run.read(source_of(blocks.join(""))).blocks.map(block => Step(rig, block))
   ordered = in_order(rig, steps) catch conflicts {
     return conflicts.all.map(one => "{one.cause.name} {numbered(one.line_numbers)}").join(", ")
   }

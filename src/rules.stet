@@ -66,6 +66,11 @@ pub spec fn is_left_to_assembly(vehicle: Block, names: [Text]) -> Bool {
   }
 }
 
+// The reference that's given, or else the part's parent.
+pub spec fn measured_from(part: [Text], reference: PartPath?) -> [Text] {
+  if reference is some(path) { path[..] } else { part[..part.size - 1] }
+}
+
 // Where the part is along the reference's axes, or none if the rig lacks either of them.
 pub spec fn pose_from(rig: Rig, reference: [Text], part: [Text]) -> Pose? {
   (try rig.parts.get(reference)).on_vehicle.inverse().times((try rig.parts.get(part)).on_vehicle)

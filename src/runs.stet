@@ -1,4 +1,5 @@
 // Reads a calibration run: its `measure` blocks and its `limit`.
+import ./calibration { Measurement }
 import ./description { read_tolerance }
 import ./geometry { Tolerance }
 import ./lines { Line, Mistake, check_line_breaks, has_lone_cr, has_unicode_break }
@@ -9,28 +10,27 @@ import ./rotation { Rotation }
 pub data Adjust { line_number: Int, name: Text }
 
 // A `measure` block, with its parts named as they're written.
-pub data Measure {
+pub data MeasureBlock {
   line_number: Int,
   part: Text,
   reference: Text?,
-  position: Position? = none,
-  rotation: Rotation? = none,
   adjust: Adjust? = none,
+  measurement: Measurement = Measurement {},
 }
 
 // How far a run may shift or turn any part.
 pub data Limit { line_number: Int, most: Tolerance }
 
-pub data Run { measures: List<Measure>, limit: Limit? }
+pub data Run { blocks: List<MeasureBlock>, limit: Limit? }
 
 fn unknown_statement(line: Line) -> Mistake {
   line.mistake(`expected "measure PART {", "measure PART from PART {" or "limit LENGTH ANGLE"`)
 }
 
-fn Measure.read_statement(edit self, keyword: Str, line: Line) {
+fn MeasureBlock.read_statement(edit self, keyword: Str, line: Line) {
   match keyword {
-    "position" => @position = Position.read(line)
-    "rotation" => @rotation = Rotation.read(line)
+    "position" => @measurement.position = Position.read(line)
+    "rotation" => @measurement.rotation = Rotation.read(line)
     "adjust" => {
       [_, name] = line.word_texts() else fail line.mistake(`expected "adjust PART"`)
       @adjust = Adjust { line_number: line.number, name }
@@ -39,11 +39,11 @@ fn Measure.read_statement(edit self, keyword: Str, line: Line) {
   }
 }
 
-fn Measure.read(block: Block) -> Measure {
+fn MeasureBlock.read(block: Block) -> MeasureBlock {
   line_number = block.open.number
   var measure = match block.open.word_texts() {
-    ["measure", part, _] => Measure { line_number, part, reference: none }
-    ["measure", part, "from", reference, _] => Measure { line_number, part, reference }
+    ["measure", part, _] => MeasureBlock { line_number, part, reference: none }
+    ["measure", part, "from", reference, _] => MeasureBlock { line_number, part, reference }
     else => fail unknown_statement(block.open)
   }
 
@@ -60,7 +60,7 @@ fn Measure.read(block: Block) -> Measure {
     }
   }
 
-  if measure.position is none and measure.rotation is none {
+  if measure.measurement.position is none and measure.measurement.rotation is none {
     fail block.open.mistake("a measurement needs a position, a rotation or both")
   }
 
@@ -77,10 +77,10 @@ pub fn Run.read(source: Str) -> Run {
   }
 
   check_line_breaks(source)
-  var cursor = Cursor.at_start(source), run = Run { measures: [], limit: none }
+  var cursor = Cursor.at_start(source), run = Run { blocks: [], limit: none }
   while cursor.next_item() is some(item) {
     match item {
-      :block(block) => run.measures.push(Measure.read(block))
+      :block(block) => run.blocks.push(MeasureBlock.read(block))
       :line(line) => {
         keyword = line.word(0) else continue
         if keyword != "limit" { fail unknown_statement(line) }
@@ -90,7 +90,7 @@ pub fn Run.read(source: Str) -> Run {
     }
   }
 
-  if run.measures.is_empty() {
+  if run.blocks.is_empty() {
     fail Mistake { line_number: max(cursor.line_number, 1), message: "the run has no measurement" }
   }
 

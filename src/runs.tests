@@ -13,13 +13,13 @@ test "a run has blocks whose lines are in any order, and a limit anywhere among 
 
   run = Run.read(each("", "\u{feff}") + source.replace("\n", each("\n", "\r\n")))
   expect run.limit == Limit { line_number: 7, most: Tolerance { distance: 2.0, angle: 1.0 } }
-  [first, second] = run.measures else panic("there are two blocks")
+  [first, second] = run.blocks else panic("there are two blocks")
   expect first.line_number == 2 and first.part == "a/b" and first.reference == "from"
   expect first.adjust == Adjust { line_number: 3, name: "a" }
-  expect first.position?.offset() == Vector { x: 1.0, y: 2.0, z: 3.0 }
-  expect first.rotation?.line.number == 4
+  expect first.measurement.position?.offset() == Vector { x: 1.0, y: 2.0, z: 3.0 }
+  expect first.measurement.rotation?.line.number == 4
   expect second.line_number == 8 and second.part == "c"
-  expect second.reference is none and second.rotation is none and second.adjust is none
+  expect second.reference is none and second.measurement.rotation is none and second.adjust is none
 }
 
 fn mistake_in(short: Str) -> Text {

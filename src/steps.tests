@@ -5,12 +5,13 @@ import ./runs { Run }
 fn parts_of(names: Str, adjust: Str) -> Text {
   rig = Rig.read(source_of("vehicle v [ m a [ m p [ m s [] ] ]; m b [ m p [] ] ]"))
   run = Run.read(source_of("# January; measure {names} [ position 0 0 0 m; {adjust} ]"))
-  step = Step(rig, run.measures[0]) catch refused {
+  step = Step(rig, run.blocks[0]) catch refused {
     expect refused.line_number == 2
     return refused.message
   }
 
-  [step.part, step.reference, step.adjusted].map(path => path.join("/")).join(" ")
+  found = step.calibration
+  [found.part, found.reference, found.adjusted].map(path => path.join("/")).join(" ")
 }
 
 test parts_of {

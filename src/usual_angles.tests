@@ -2,7 +2,8 @@
 // keep to it, or a yaw wouldn't say which way a part faces.
 import math { pi, tau }
 import random { Rng }
-import ./calibration { Measurement, calibrate }
+import ./calibrating { calibrate }
+import ./calibration { Measurement }
 import ./drawn_poses { draw_three_angles, pick }
 import ./helpers { source_of }
 import ./lines { Line }
@@ -70,8 +71,9 @@ test "a report and a new line have the usual angles" (seed: u64) {
     // A measurement that needs no converting is copied, whichever set it uses. Any other keeps its
     // range, such as 0 to 360 degrees.
     measured = Line(draw_three_angles(edit rng).text)
-    measurement = Measurement { rotation: Rotation.read(measured), reference: rig.find("a") }
-    written = rotation_of(calibrate(rig, ["v", "t"], measurement), "t") else panic("it's added")
+    measurement = Measurement { rotation: Rotation.read(measured) }
+    text = calibrate(rig, ["v", "t"], rig.find("a"), measurement)
+    written = rotation_of(text, "t") else panic("it's added")
     expect written.words == measured.words or has_usual_angles(written, ignoring_whole_turns: true)
   }
 }
@@ -92,9 +94,12 @@ test "no edit takes a middle angle out of its usual range, unless it changes alo
     )
 
     measured = Rotation.read(Line(draw_three_angles(edit rng).text))
-    measurement = Measurement { rotation: measured, reference: rig.find("v") }
+    measurement = Measurement { rotation: measured }
     part = rig.find("s")
-    for text in [move_part(rig, part, ["v"], "s"), calibrate(rig, part, measurement)] {
+    for text in [
+      move_part(rig, part, ["v"], "s"),
+      calibrate(rig, part, rig.find("v"), measurement),
+    ] {
       now = Angles(rotation_of(text, "s") else panic("no line is removed"))
       expect now.excess() <= now.rounding() + 1e-12 or was.changes(now) == [1]
     }

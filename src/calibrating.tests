@@ -1,21 +1,21 @@
 import ./helpers { source_of }
+import ./position { Position }
+import ./rotation { Rotation }
 
 // `statement` is a position or a rotation, as a description would have it.
-fn measurement_of(rig: Rig, statement: Str, reference: Str?) -> Measurement {
-  var measurement = Measurement {}
-  if reference is some(name) { measurement.reference = rig.find(name) }
+fn measurement_of(statement: Str) -> Measurement {
   if statement.starts_with("position") {
-    measurement.position = Position.read(Line(statement))
+    Measurement { position: Position.read(Line(statement)) }
   } else {
-    measurement.rotation = Rotation.read(Line(statement))
+    Measurement { rotation: Rotation.read(Line(statement)) }
   }
-
-  measurement
 }
+
+fn path_of(rig: Rig, name: Str?) -> PartPath? { rig.find(try name) }
 
 fn calibrated(source: Str, part: Str, statement: Str, reference: Str? = none) -> Text {
   rig = Rig.read(source)
-  calibrate(rig, rig.find(part), measurement_of(rig, statement, reference))
+  calibrate(rig, rig.find(part), path_of(rig, reference), measurement_of(statement))
 }
 
 const van = source_of("""
@@ -117,8 +117,10 @@ fn rig_with_eye(lines: Str) -> Rig {
 // `statement`.
 fn accepts(statement: Str, reference: Str?, lines: Str) -> Bool {
   before = rig_with_eye("")
-  measurement = measurement_of(before, statement, reference)
-  is_as_measured(before, rig_with_eye(lines), before.find("eye"), measurement)
+  eye = before.find("eye")
+  calibration = Calibration(eye, path_of(before, reference), eye, measurement_of(statement))
+  was = before.relative_pose(eye, calibration.reference)
+  calibration.is_as_measured(was, rig_with_eye(lines), before.description.tolerance)
 }
 
 test accepts {
