@@ -2,7 +2,7 @@
 // into a description, and a run writes one for each of its blocks.
 import ./checks
 import ./drafting { Draft }
-import ./geometry { Pose, Tolerance, default_tolerance }
+import ./geometry { Pose, Tolerance, Turn, default_tolerance }
 import ./header { PartPath, is_within }
 import ./lines { Line }
 import ./position { Position }
@@ -65,6 +65,14 @@ pub fn rounding_tolerance(stated: Tolerance) -> Tolerance {
   stated.finer(default_tolerance)
 }
 
+// Returns the part's own rotation rewritten, or if it has none, a new one like the measurement.
+fn turned_line(own: Rotation?, measured: Rotation, turn: Turn, slack: F64) -> Line {
+  match own {
+    some(rotation) => rotation.rewritten(turn, slack)
+    none => measured.new_line(turn, slack)
+  }
+}
+
 // `frame` is the reference's pose relative to the part's parent, or none if it's the parent itself.
 fn position_line(current: Position, measured: Position, frame: Pose?, slack: F64) -> Line {
   if frame is some(pose) {
@@ -74,12 +82,12 @@ fn position_line(current: Position, measured: Position, frame: Pose?, slack: F64
   current.transcribed(measured) else current.rewritten(measured.offset(), slack)
 }
 
-fn rotation_line(current: Rotation, measured: Rotation, frame: Pose?, slack: F64) -> Line {
+fn rotation_line(own: Rotation?, measured: Rotation, frame: Pose?, slack: F64) -> Line {
   if frame is some(pose) {
-    return current.rewritten(pose.turn.times(measured.turn), slack)
+    return turned_line(own, measured, pose.turn.times(measured.turn), slack)
   }
 
-  current.transcribed(measured) else current.rewritten(measured.turn, slack)
+  (own else measured).transcribed(measured) else turned_line(own, measured, measured.turn, slack)
 }
 
 // Each line is written as the part's own is, or else as the measurement was.
@@ -94,8 +102,7 @@ fn Calibration.own_lines(self, draft: Draft, slack: Tolerance) -> List<Line> {
   }
 
   if @measurement.rotation is some(measured) {
-    current = part.rotation else measured.as_pattern()
-    all.push(rotation_line(current, measured, frame, slack.angle))
+    all.push(rotation_line(part.rotation, measured, frame, slack.angle))
   }
 
   all
@@ -111,7 +118,7 @@ fn Calibration.carrier_lines(self, draft: Draft, slack: Tolerance) -> List<Line>
 
   if @measurement.rotation is some(measured) {
     exact = frame.turn.times(measured.turn).times(arm.turn.inverse())
-    line = (carrier.rotation else measured.as_pattern()).rewritten(exact, slack.angle)
+    line = turned_line(carrier.rotation, measured, exact, slack.angle)
     all.push(line)
 
     // The position goes by the rounded angles. So if they stay as they are, there's no swing.

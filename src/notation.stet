@@ -13,10 +13,8 @@ pub type Notation =
   | matrix      // Row by row. Its columns are the part's axes.
 
 // Two sets of three angles give each rotation. In the usual one, the middle angle is from -90 to 90
-// degrees, or from 0 to 180 if the order repeats an axis.
-pub type AngleSet = usual | either
-
-// Returns the angle nearest to `middle` that's in the usual range, whole turns aside.
+// degrees, or from 0 to 180 if the order repeats an axis. Returns the angle nearest to `middle`
+// that's in that range, whole turns aside.
 pub fn Notation.nearest_usual_middle(self, middle: F64) -> F64 {
   require self is :rpy | :euler(_)
 
@@ -92,41 +90,51 @@ fn wrap_angle(angle: F64, previous: F64, slack: F64) -> F64 {
   angle - ((angle - low) / tau).floor() * tau
 }
 
-// Several sets of Euler angles give the same rotation. This picks one that changes the fewest.
-fn to_euler(
+// In gimbal lock only the sum or the difference of the outer angles counts, so either can stay.
+// Returns the ways to keep one that still give the rotation. Keeping the third comes first, since
+// in rpy that keeps the roll and changes the yaw.
+fn locked_angles(
   turn: Turn,
   order: EulerOrder,
+  solution: [F64; 3],
   previous: [F64],
   slack: F64,
-  allowed: AngleSet,
-) -> List<F64> {
-  (first, second, third) = turn.to_euler(order)
-  var solutions: List<[F64; 3]> = [[first, second, third]]
-  if allowed == :either {
-    solutions.push([first + pi, if order.repeats { -second } else { pi - second }, third + pi])
-  }
-
-  // In gimbal lock only the sum or the difference of the outer angles counts, so either can stay.
-  // The third is tried first, since in rpy that keeps the roll and changes the yaw. Just beside the
-  // lock, the middle angle may be that of either solution.
-  var candidates = copy solutions
-  for solution in solutions {
-    [a, b, c] = solution
-    for sign in [1.0, -1.0] {
-      keeps_first = [previous[0], b, c + sign * (a - previous[0])]
-      keeps_third = [a + sign * (c - previous[2]), b, previous[2]]
-      for angles in [keeps_third, keeps_first] {
-        if angle_between(Turn.from_euler(order, angles[0], angles[1], angles[2]), turn) <= slack {
-          candidates.push(angles)
-        }
+) -> List<[F64; 3]> {
+  [a, b, c] = solution
+  var all = List<[F64; 3]>()
+  for sign in [1.0, -1.0] {
+    keeps_first = [previous[0], b, c + sign * (a - previous[0])]
+    keeps_third = [a + sign * (c - previous[2]), b, previous[2]]
+    for angles in [keeps_third, keeps_first] {
+      if angle_between(Turn.from_euler(order, angles[0], angles[1], angles[2]), turn) <= slack {
+        all.push(angles)
       }
     }
   }
 
+  all
+}
+
+// Returns the first of the candidates that change the fewest angles.
+fn fewest_changes(candidates: [[F64; 3]], previous: [F64], slack: F64) -> List<F64> {
   wrapped =
     candidates.map(angles => List.filled_by(3, at => wrap_angle(angles[at], previous[at], slack)))
   wrapped.min_by(angles => [0, 1, 2].count(at => angles[at] != previous[at]))
     else panic("there's always a candidate")
+}
+
+// Returns the usual angles, and then the other set's if those are nearer to the previous ones.
+fn to_euler(turn: Turn, order: EulerOrder, previous: [F64], slack: F64) -> List<List<F64>> {
+  (first, second, third) = turn.to_euler(order)
+  usual = [first, second, third]
+  other = [first + pi, if order.repeats { -second } else { pi - second }, third + pi]
+
+  // Just beside the lock, the middle angle may be that of either set.
+  usual_locked = locked_angles(turn, order, usual, previous, slack)
+  other_locked = locked_angles(turn, order, other, previous, slack)
+  best_usual = fewest_changes([usual] + usual_locked, previous, slack)
+  best = fewest_changes([usual, other] + usual_locked + other_locked, previous, slack)
+  if best == best_usual { [best_usual] } else { [best_usual, best] }
 }
 
 // A quaternion and its negative are the same rotation. This picks the one nearer to the previous.
@@ -138,33 +146,40 @@ fn to_quaternion(turn: Turn, order: QuaternionOrder, previous: [F64]) -> List<F6
   values.map(value => if agreement < 0.0 { -value } else { value })
 }
 
-// One way to write a rotation as an axis and an angle.
-pub data AxisForm { values: List<F64>, axis_length: F64 }
+// One way to write a rotation: its numbers, and how far each of them may be off.
+pub data Encoding { values: List<F64>, slacks: List<F64> }
+
+fn Encoding.new(take values: List<F64>, slack: F64) -> Encoding {
+  slacks = List.filled(values.size, slack)
+  Encoding { values, slacks }
+}
 
 // Returns just the previous axis, as it was written, if the rotation is still about it. A new axis
 // has a length of 1 or else the previous one's, and is on that one's side or else reversed. Those
 // four are in order of preference.
-pub fn axis_forms(turn: Turn, previous: [F64], slack: F64) -> List<AxisForm> {
+fn to_axis_angle(turn: Turn, previous: [F64], slack: F64) -> List<Encoding> {
   written = vector(previous[0], previous[1], previous[2])
   direction = direction_of(written) else panic("the previous numbers are a rotation")
-  previous_length = written.dot(direction)
   spin = turn.to_rotation_vector()
   along = spin.dot(direction)
   if (spin - direction * along).length() <= slack {
-    values = previous[..3] + [wrap_angle(along, previous[3], slack)]
-    return [AxisForm { values, axis_length: previous_length }]
+    return [Encoding(previous[..3] + [wrap_angle(along, previous[3], slack)], slack)]
   }
 
   signed_angle = spin.length().copysign(along)
-  var forms = List<AxisForm>()
-  for axis_length in [1.0, previous_length] {
+  var encodings = List<Encoding>()
+  for length in [1.0, written.dot(direction)] {
+    axis_slack = slack * length  // The same error turns a short axis further than a long one.
     for angle in [signed_angle, -signed_angle] {
-      Vector { x, y, z } = spin / angle * axis_length
-      forms.push(AxisForm { values: [x, y, z, wrap_angle(angle, previous[3], slack)], axis_length })
+      Vector { x, y, z } = spin / angle * length
+      encodings.push(Encoding {
+        values: [x, y, z, wrap_angle(angle, previous[3], slack)],
+        slacks: [axis_slack, axis_slack, axis_slack, slack],
+      })
     }
   }
 
-  forms
+  encodings
 }
 
 fn to_matrix(turn: Turn) -> List<F64> {
@@ -172,20 +187,18 @@ fn to_matrix(turn: Turn) -> List<F64> {
   [x.x, y.x, z.x, x.y, y.y, z.y, x.z, y.z, z.z]
 }
 
-// Returns the numbers for a rotation. Where there's a choice, it stays close to `previous`, which
-// are the numbers that these will replace. Angles within `slack` of each other count as the same.
-pub fn Notation.encode(
-  self,
-  turn: Turn,
-  previous: [F64],
-  slack: F64,
-  allowed: AngleSet,
-) -> List<F64> {
+// Returns the ways to write a rotation in place of the numbers `previous`. The first is the plain
+// one, with the usual angles or a new axis of length 1, and any others may keep more of those
+// numbers. Angles within `slack` of each other count as the same.
+pub fn Notation.encode(self, turn: Turn, previous: [F64], slack: F64) -> List<Encoding> {
   match self {
-    :rpy => to_euler(turn, :zyx, previous.reversed(), slack, allowed).reversed()
-    :euler(order) => to_euler(turn, order, previous, slack, allowed)
-    :quaternion(order) => to_quaternion(turn, order, previous)
-    :axis_angle => axis_forms(turn, previous, slack)[0].values
-    :matrix => to_matrix(turn)
+    :rpy => {
+      sets = to_euler(turn, :zyx, previous.reversed(), slack)
+      sets.map(angles => Encoding(angles.reversed(), slack))
+    }
+    :euler(order) => to_euler(turn, order, previous, slack).map(angles => Encoding(angles, slack))
+    :quaternion(order) => [Encoding(to_quaternion(turn, order, previous), slack)]
+    :axis_angle => to_axis_angle(turn, previous, slack)
+    :matrix => [Encoding(to_matrix(turn), slack)]
   }
 }

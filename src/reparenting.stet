@@ -25,9 +25,13 @@ fn lines_under(rig: Rig, path: [Text], parent: [Text]) -> List<Line> {
   position_line = position.rewritten(pose.at, slack.distance)
   if part.position is not none or position_line != position.line { all.push(position_line) }
 
-  rotation = part.rotation else Rotation.zero(:rpy, :degree)
-  rotation_line = rotation.rewritten(pose.turn, slack.angle)
-  if part.rotation is not none or rotation_line != rotation.line { all.push(rotation_line) }
+  if part.rotation is some(rotation) {
+    all.push(rotation.rewritten(pose.turn, slack.angle))
+  } else {
+    zero = Rotation.zero(:rpy, :degree)
+    rotation_line = zero.new_line(pose.turn, slack.angle)
+    if rotation_line != zero.line { all.push(rotation_line) }
+  }
 
   all
 }

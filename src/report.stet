@@ -17,6 +17,6 @@ pub fn list_parts(rig: Rig) -> Text {
 pub fn locate(rig: Rig, part: [Text], reference: [Text], style: Style) -> Text {
   pose = rig.relative_pose(part, reference)
   position = Position.zero(style.length).rewritten(pose.at, slack)
-  rotation = Rotation.zero(style.form, style.angle).rewritten(pose.turn, slack)
+  rotation = Rotation.zero(style.form, style.angle).new_line(pose.turn, slack)
   "# {part.join("/")} relative to {reference.join("/")}\n{position.text()}\n{rotation.text()}\n"
 }

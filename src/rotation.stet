@@ -2,7 +2,7 @@
 import extra/space { EulerOrder }
 import ./geometry { Turn, angle_between }
 import ./lines { Line }
-import ./notation { AngleSet, Notation, QuaternionOrder, axis_forms, rounding_allowance }
+import ./notation { Encoding, Notation, QuaternionOrder, rounding_allowance }
 import ./numbers { Number, Reader, Unit, rewrite, transcribe }
 
 pub type Rotation {
@@ -10,7 +10,6 @@ pub type Rotation {
   pub readonly turn: Turn,
   notation: Notation,
   numbers: List<Number>,
-  is_pattern: Bool = false,
 }
 
 pub table Form | word: Str {
@@ -57,12 +56,7 @@ pub fn Rotation.read(line: Line) -> Rotation {
   Rotation { line, turn, notation, numbers }
 }
 
-// Returns it as a pattern for a new line, which takes its notation and its units. Its numbers
-// aren't the part's, so keeping one of them is no reason to write unusual angles or another axis.
-pub fn Rotation.as_pattern(self) -> Rotation { Rotation { ..self, is_pattern: true } }
-
-// Returns a pattern in that form, of no rotation at all. A form that has angles gives them in
-// `unit`.
+// Returns no rotation at all, in that form. A form that has angles gives them in `unit`.
 pub fn Rotation.zero(form: Form, unit: Unit) -> Rotation {
   require unit.dimension == :angle
 
@@ -75,7 +69,27 @@ pub fn Rotation.zero(form: Form, unit: Unit) -> Rotation {
   }
 
   line = Line("rotation {form.word} {rest}")
-  Rotation.read(line).as_pattern() catch _ { panic("those are valid rotations") }
+  Rotation.read(line) catch _ { panic("those are valid rotations") }
+}
+
+// However much slack there is, a quaternion or a matrix has to read back as a rotation.
+const most_slack = rounding_allowance / 10.0
+
+fn Rotation.encodings(self, turn: Turn, slack: F64) -> List<Encoding> {
+  @notation.encode(turn, @numbers.map(number => number.value), slack)
+}
+
+fn Rotation.line_with(self, encoding: Encoding) -> Line {
+  var line = copy @line
+  for at, slack in encoding.slacks {
+    line = rewrite(line, @numbers[at..=at], encoding.values[at..=at], slack)
+  }
+
+  line
+}
+
+fn Rotation.plain_line(self, turn: Turn, slack: F64) -> Line {
+  @line_with(@encodings(turn, slack)[0])
 }
 
 // Returns whether the middle angle is within `slack` of its usual range, or is one of that range's
@@ -89,8 +103,7 @@ fn Rotation.has_usual_middle(self, slack: F64) -> Bool {
 
 // Returns whether `rewritten` takes the middle angle out of its usual range, and changes another
 // angle too. It reads the line back, so that it judges the rounded numbers that the user would get.
-fn Rotation.is_flipped_in(self, rewritten: Line, slack: F64) -> Bool {
-  if @notation is not :rpy | :euler(_) { return false }
+fn Rotation.is_flipped_by(self, rewritten: Line, slack: F64) -> Bool {
   after = Rotation.read(rewritten) catch _ { panic("any three angles are a rotation") }
   changed = [0, 1, 2].filter(at => after.numbers[at].value != @numbers[at].value)
   changed.has(1)
@@ -99,36 +112,41 @@ fn Rotation.is_flipped_in(self, rewritten: Line, slack: F64) -> Bool {
     and not after.has_usual_middle(0.0)
 }
 
-fn Rotation.line_for(self, turn: Turn, slack: F64, allowed: AngleSet) -> Line {
-  values = @notation.encode(turn, @numbers.map(number => number.value), slack, allowed)
-  rewrite(@line, @numbers, values, slack)
+// Takes the other set of angles if it's nearer, unless that would flip the line.
+fn Rotation.with_new_angles(self, turn: Turn, slack: F64) -> Line {
+  encodings = @encodings(turn, slack)
+  if encodings.get(1) is some(other) {
+    line = @line_with(other)
+    if not @is_flipped_by(line, slack) { return line }
+  }
+
+  @line_with(encodings[0])
 }
 
-fn says(line: Line, turn: Turn, slack: F64) -> Bool {
+fn reads_back_as(line: Line, turn: Turn, slack: F64) -> Bool {
   written = Rotation.read(line) catch _ { return false }
   angle_between(written.turn, turn) < 5.0 * slack
 }
 
-// Returns the line in whichever form of its axis changes the fewest numbers.
-fn Rotation.axis_line(self, turn: Turn, slack: F64) -> Line {
-  written = axis_forms(turn, @numbers.map(number => number.value), slack).map(form => {
-    // The same error turns a short axis further than a long one.
-    with_axis = rewrite(@line, @numbers[..3], form.values[..3], slack * form.axis_length)
-    rewrite(with_axis, @numbers[3..], form.values[3..], slack)
-  })
+fn Rotation.with_nearest_axis(self, turn: Turn, slack: F64) -> Line {
+  lines = @encodings(turn, slack).map(encoding => @line_with(encoding))
 
-  // At an extreme length, a number can be too large to read, or too small to hold its digits.
-  choices = written[..1] + written[1..].filter(line => says(line, turn, slack))
+  // At the old axis's length, a number can be too large to read, or too small to hold its digits.
+  // The plain line can't fail so, since its axis is as it was written or has a length of 1. It
+  // isn't tested, so that there's always a line to choose.
+  choices = lines[..1] + lines[1..].filter(line => reads_back_as(line, turn, slack))
   choices.min_by(line => @numbers.count(n => line.words[n.word] != @line.words[n.word]))
-    else panic("there's always a form")
+    else panic("the plain line is a choice")
 }
 
-// Rounding changes an axis's length a little, which can tip a number that was on the edge of its
-// slack. Writing the same rotation again would then change it, so such a line gets less slack.
-fn Rotation.settled_axis_line(self, turn: Turn, slack: F64) -> Line {
-  line = @axis_line(turn, slack)
-  after = Rotation.read(line) catch _ { panic("each form that's chosen is a rotation") }
-  if after.axis_line(turn, slack) == line { line } else { @axis_line(turn, slack / 2.0) }
+// Takes the axis that changes the fewest numbers. Rounding changes its length a little, which can
+// tip a number that was on the edge of its slack. Writing the same rotation again would then change
+// it, so such a line gets less slack.
+fn Rotation.with_new_axis(self, turn: Turn, slack: F64) -> Line {
+  line = @with_nearest_axis(turn, slack)
+  after = Rotation.read(line) catch _ { panic("each line that's chosen is a rotation") }
+  is_settled = after.with_nearest_axis(turn, slack) == line
+  if is_settled { line } else { @with_nearest_axis(turn, slack / 2.0) }
 }
 
 // Returns the line with as few changes as it takes to say `turn` in the same notation, without
@@ -136,13 +154,19 @@ fn Rotation.settled_axis_line(self, turn: Turn, slack: F64) -> Line {
 // which leaves the rotation off by less than five times `slack`.
 pub fn Rotation.rewritten(self, turn: Turn, slack: F64) -> Line {
   if angle_between(@turn, turn) <= slack { return @line }
+  usable = min(slack, most_slack)
+  match @notation {
+    :rpy | :euler(_) => @with_new_angles(turn, usable)
+    :axis_angle => @with_new_axis(turn, usable)
+    :quaternion(_) | :matrix => @plain_line(turn, usable)
+  }
+}
 
-  // However much slack there is, a quaternion or a matrix has to read back as a rotation.
-  usable = min(slack, rounding_allowance / 10.0)
-  if @is_pattern { return @line_for(turn, usable, :usual) }
-  if @notation == :axis_angle { return @settled_axis_line(turn, usable) }
-  line = @line_for(turn, usable, :either)
-  if @is_flipped_in(line, usable) { @line_for(turn, usable, :usual) } else { line }
+// Returns a line for a part that has none, in this one's notation and units. These numbers aren't
+// the part's, so keeping one of them is no reason to write unusual angles or another axis.
+pub fn Rotation.new_line(self, turn: Turn, slack: F64) -> Line {
+  if angle_between(@turn, turn) <= slack { return @line }
+  @plain_line(turn, min(slack, most_slack))
 }
 
 // Returns the line with the digits of `other`, or none if that has another notation or other units.
