@@ -9,7 +9,7 @@ import ./drawn_rigs { DrawnRig, draw_rig, usual_tolerance }
 import ./header { PartPath }
 import ./helpers { source_of }
 import ./matrix { Matrix }
-import ./movement
+import ./run_figures
 import ./ordering { Conflicts }
 import ./rig { Rig }
 import ./runs { Run }
@@ -167,7 +167,7 @@ test "a report has each part that moves, in order, with the model's figures" (se
   model = draw_rig(edit rng)
   before = Rig.read(model.source())
   after = applied(before, draw_fair_run(edit rng, model).first_items(3))
-  text = movement.report(before, after, none)
+  text = run_figures.report(before, after, none)
   var rows = text.trim_prefix("nothing moves\n").lines().map(row => row.words().list())
   for part in model.parts {
     is_listed = rows.first() is some(row) and row[0] == part.path.join("/")

@@ -7,7 +7,7 @@ import ./calibrating { calibrate }
 import ./calibration { Measurement }
 import ./header { PartPath, is_name }
 import ./lines { Line, Mistake, check_line_breaks }
-import ./movement
+import ./run_figures
 import ./numbers { Dimension, UnknownUnit }
 import ./ordering { Conflicts }
 import ./position { Position }
@@ -132,12 +132,12 @@ fn mistake_in(file: cli.FileOrDash, mistake: Mistake) -> InFile {
 
 fn answer_run(rig: Rig, measured: Run, options: Apply) -> Text {
   claim if succeeds and not options.report and measured.limit is some(limit) {
-    movement.keeps_limit(rig, Rig.read(result), limit)
+    run_figures.keeps_limit(rig, Rig.read(result), limit)
   }
 
   after = apply(rig, measured.blocks.map(block => Step(rig, block)))
-  if options.report { return movement.report(rig, after, measured.limit) }
-  if measured.limit is some(limit) { movement.check_limit(rig, after, limit) }
+  if options.report { return run_figures.report(rig, after, measured.limit) }
+  if measured.limit is some(limit) { run_figures.check_limit(rig, after, limit) }
   after.description.source
 }
 
