@@ -10,7 +10,9 @@ import ./ordering { in_order }
 import ./refusal { Refusal }
 import ./rig { Rig }
 import ./rules
-import ./steps { Step }
+import ./run_figures
+import ./runs { Run }
+import ./steps { Step, steps_of }
 
 // What the steps that have been taken come to.
 data Plan {
@@ -103,4 +105,20 @@ pub fn apply(rig: Rig, steps: [Step]) -> Rig {
   }
 
   after
+}
+
+// Returns the description's new text, unless the run would take a part over its limit.
+pub fn apply_run(rig: Rig, run: Run) -> Text {
+  claim if succeeds and run.limit is some(limit) {
+    run_figures.keeps_limit(rig, Rig.read(result), limit)
+  }
+
+  after = apply(rig, steps_of(rig, run))
+  if run.limit is some(limit) { run_figures.check_limit(rig, after, limit) }
+  after.description.source
+}
+
+// Returns how far the run would shift and turn each part, even if that's over its limit.
+pub fn report_run(rig: Rig, run: Run) -> Text {
+  run_figures.report(rig, apply(rig, steps_of(rig, run)), run.limit)
 }

@@ -1,12 +1,7 @@
 import ./helpers { source_of }
 import ./refusal { RefusedLine }
-import ./runs { Run }
 
-fn applied(source: Str, run: Str) -> Text {
-  rig = Rig.read(source)
-  steps = Run.read(source_of(run)).blocks.map(block => Step(rig, block))
-  apply(rig, steps).description.source
-}
+fn applied(source: Str, run: Str) -> Text { apply_run(Rig.read(source), Run.read(source_of(run))) }
 
 fn arm_with(lines: Str) -> Text {
   source_of("vehicle v [ m arm [ {lines}; s tip [ position 50 0 0 cm ] ] ]")

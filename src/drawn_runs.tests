@@ -13,7 +13,7 @@ import ./run_figures
 import ./ordering { Conflicts }
 import ./rig { Rig }
 import ./runs { Run }
-import ./steps { Step }
+import ./steps { steps_of }
 
 pub data DrawnBlock {
   part: PartPath,
@@ -80,7 +80,7 @@ pub fn draw_fair_run(edit rng: Rng, model: DrawnRig) -> List<DrawnBlock> {
 
 pub fn applied(rig: Rig, blocks: [DrawnBlock]) -> Rig {
   run = Run.read(blocks.map(block => block.text()).join(""))
-  apply(rig, run.blocks.map(block => Step(rig, block)))
+  apply(rig, steps_of(rig, run))
 }
 
 fn placed(rig: Rig, path: [Text]) -> Matrix { Matrix.of_pose(rig.get(path).on_vehicle) }

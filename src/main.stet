@@ -2,12 +2,11 @@
 import cli
 import io
 import system
-import ./applying { apply }
+import ./applying { apply_run, report_run }
 import ./calibrating { calibrate }
 import ./calibration { Measurement }
 import ./header { PartPath, is_name }
 import ./lines { Line, Mistake, check_line_breaks }
-import ./run_figures
 import ./numbers { Dimension, UnknownUnit }
 import ./ordering { Conflicts }
 import ./position { Position }
@@ -18,7 +17,6 @@ import ./resetting { reset }
 import ./rig { LookupError, Rig }
 import ./rotation { Form, Rotation }
 import ./runs { Run }
-import ./steps { Step }
 
 // Reads and edits a description of a vehicle's sensor mounts. FILE may be - for standard input.
 // Name a part by its path, such as van/roof/laser, or by any end of it that's unique.
@@ -130,17 +128,6 @@ fn mistake_in(file: cli.FileOrDash, mistake: Mistake) -> InFile {
   InFile { file, exit_code: bad_input, message: at_line(mistake.line_number, mistake.message) }
 }
 
-fn answer_run(rig: Rig, measured: Run, options: Apply) -> Text {
-  claim if succeeds and not options.report and measured.limit is some(limit) {
-    run_figures.keeps_limit(rig, Rig.read(result), limit)
-  }
-
-  after = apply(rig, measured.blocks.map(block => Step(rig, block)))
-  if options.report { return run_figures.report(rig, after, measured.limit) }
-  if measured.limit is some(limit) { run_figures.check_limit(rig, after, limit) }
-  after.description.source
-}
-
 fn run_apply(file: cli.FileOrDash, run_file: cli.FileOrDash, options: Apply) -> Text {
   if file.path() is none and run_file.path() is none { fail TwoDashes {} }
   rig = read_rig(file) catch Mistake(mistake) { fail mistake_in(file, mistake) }
@@ -148,7 +135,11 @@ fn run_apply(file: cli.FileOrDash, run_file: cli.FileOrDash, options: Apply) -> 
     fail mistake_in(run_file, mistake)
   }
 
-  answer_run(rig, measured, options) catch failure {
+  (if options.report {
+    report_run(rig, measured)
+  } else {
+    apply_run(rig, measured)
+  }) catch failure {
     message = match failure {
       RefusedLine(refusal) => at_line(refusal.line_number, refusal.message)
       Conflicts(conflicts) => conflicts.message()

@@ -1,5 +1,6 @@
 import ./helpers { source_of }
 import ./runs { Run }
+import ./steps { steps_of }
 
 // Each measurement is its part, its reference and the part that it adjusts. They're numbered from 1
 // in the result, which is their order or else their conflicts.
@@ -12,7 +13,7 @@ fn order_of(measurements: Str) -> Text {
     "measure {part} from {reference} [ position 0 0 0 m; adjust {adjusted} ]"
   })
 
-  steps = Run.read(source_of(blocks.join(""))).blocks.map(block => Step(rig, block))
+  steps = steps_of(rig, Run.read(source_of(blocks.join(""))))
   ordered = in_order(rig, steps) catch conflicts {
     return conflicts.all.map(one => "{one.cause.name} {numbered(one.line_numbers)}").join(", ")
   }

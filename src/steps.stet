@@ -3,7 +3,7 @@ import ./calibration { Calibration }
 import ./header { PartPath }
 import ./refusal { Refusal, RefusedLine }
 import ./rig { Rig }
-import ./runs { MeasureBlock }
+import ./runs { MeasureBlock, Run }
 
 // A calibration, and the line of the run that asks for it.
 pub data Step { line_number: Int, calibration: Calibration }
@@ -54,3 +54,5 @@ pub fn Step.new(rig: Rig, block: MeasureBlock) -> Step {
 
   Step { line_number, calibration }
 }
+
+pub fn steps_of(rig: Rig, run: Run) -> List<Step> { run.blocks.map(block => Step(rig, block)) }

@@ -1,16 +1,15 @@
 import ./helpers { source_of }
-import ./runs { Run }
 
 // Returns the measured part, the reference and the adjusted part, or else why they're refused.
 fn parts_of(names: Str, adjust: Str) -> Text {
   rig = Rig.read(source_of("vehicle v [ m a [ m p [ m s [] ] ]; m b [ m p [] ] ]"))
   run = Run.read(source_of("# January; measure {names} [ position 0 0 0 m; {adjust} ]"))
-  step = Step(rig, run.blocks[0]) catch refused {
+  steps = steps_of(rig, run) catch refused {
     expect refused.line_number == 2
     return refused.message
   }
 
-  found = step.calibration
+  found = steps[0].calibration
   [found.part, found.reference, found.adjusted].map(path => path.join("/")).join(" ")
 }
 
