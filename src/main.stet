@@ -65,30 +65,30 @@ Locate is cli.Cli {
 }
 
 type BadOption { name: Text, message: Text }
+type BadFile { file: cli.FileOrDash, mistake: Mistake }
 type TwoDashes {}
-
-// `apply` reads two files, so its messages say which one they're about.
-type InFile { file: cli.FileOrDash, exit_code: u8, message: Text }
 
 const refused = 1
 const bad_input = 2
 const lost_output = 3
 
-fn read_file<T: Owned>(file: cli.FileOrDash, read: fn(Str) -> T fails Mistake) -> T {
-  bytes = io.reader_or_stdin(file.path()).read_all()
-  source = bytes.utf8() else {
+fn as_text(bytes: [u8]) -> Str {
+  bytes.utf8() else {
     check_line_breaks(bytes)  // A bad line break is reported ahead of any other mistake.
     at = bytes.split('\n').list().find_where(line => line.utf8() is none)
       else panic("a line break never splits a character")
     fail Mistake { line_number: at + 1, message: "the text isn't UTF-8" }
   }
+}
 
-  read(source)
+fn read_file<T: Owned>(file: cli.FileOrDash, read: fn(Str) -> T fails Mistake) -> T {
+  bytes = io.reader_or_stdin(file.path()).read_all()
+  read(as_text(bytes)) catch mistake { fail BadFile { file, mistake } }
 }
 
 fn read_rig(file: cli.FileOrDash) -> Rig { read_file(file, Rig.read) }
 
-fn run_locate(rig: Rig, part: Str, options: Locate) -> Text {
+fn answer_locate(rig: Rig, part: Str, options: Locate) -> Text {
   style = report.Style {
     length: Dimension.length.unit(options.length),
     angle: Dimension.angle.unit(options.angle),
@@ -99,7 +99,7 @@ fn run_locate(rig: Rig, part: Str, options: Locate) -> Text {
   report.locate(rig, rig.find(part), reference, style)
 }
 
-fn run_move(rig: Rig, part: Str, options: Move) -> Text {
+fn answer_move(rig: Rig, part: Str, options: Move) -> Text {
   path = rig.find(part)
   move_part(rig, path, rig.find(options.under), options.new_name else path[path.size - 1])
 }
@@ -110,7 +110,7 @@ fn read_option<T: Owned>(name: Str, value: Text?, read: fn(Line) -> T fails Mist
   read(line) catch mistake { fail BadOption { name, message: mistake.message } }
 }
 
-fn run_calibrate(rig: Rig, part: Str, options: Calibrate) -> Text {
+fn answer_calibrate(rig: Rig, part: Str, options: Calibrate) -> Text {
   measurement = Measurement {
     position: read_option("position", options.position, Position.read),
     rotation: read_option("rotation", options.rotation, Rotation.read),
@@ -120,48 +120,24 @@ fn run_calibrate(rig: Rig, part: Str, options: Calibrate) -> Text {
   calibrate(rig, rig.find(part), reference, measurement)
 }
 
-fn run_reset(rig: Rig, part: Str) -> Text { reset(rig, rig.find(part)) }
-
-fn at_line(line_number: Int, message: Str) -> Text { "line {line_number}: {message}" }
-
-fn mistake_in(file: cli.FileOrDash, mistake: Mistake) -> InFile {
-  InFile { file, exit_code: bad_input, message: at_line(mistake.line_number, mistake.message) }
-}
-
-fn run_apply(file: cli.FileOrDash, run_file: cli.FileOrDash, options: Apply) -> Text {
+fn answer_apply(file: cli.FileOrDash, run_file: cli.FileOrDash, options: Apply) -> Text {
   if file.path() is none and run_file.path() is none { fail TwoDashes {} }
-  rig = read_rig(file) catch Mistake(mistake) { fail mistake_in(file, mistake) }
-  measured = read_file(run_file, Run.read) catch Mistake(mistake) {
-    fail mistake_in(run_file, mistake)
-  }
-
-  (if options.report {
-    report_run(rig, measured)
-  } else {
-    apply_run(rig, measured)
-  }) catch failure {
-    message = match failure {
-      RefusedLine(refusal) => at_line(refusal.line_number, refusal.message)
-      Conflicts(conflicts) => conflicts.message()
-      Unreadable(result) => result.message()
-    }
-
-    fail InFile { file: run_file, exit_code: refused, message }
-  }
+  rig = read_rig(file)
+  run = read_file(run_file, Run.read)
+  if options.report { report_run(rig, run) } else { apply_run(rig, run) }
 }
 
-fn name_of(file: cli.FileOrDash) -> Str {
-  if file.path() is none { "standard input" } else { file.text() }
-}
+fn answer_reset(rig: Rig, part: Str) -> Text { reset(rig, rig.find(part)) }
 
-fn run(command: Command) -> Text {
+// Returns what to print on standard output.
+fn answer(command: Command) -> Text {
   match command {
     :list(file) => report.list_parts(read_rig(file))
-    :locate(file, part, options) => run_locate(read_rig(file), part, options)
-    :move(file, part, options) => run_move(read_rig(file), part, options)
-    :calibrate(file, part, options) => run_calibrate(read_rig(file), part, options)
-    :apply(file, run_file, options) => run_apply(file, run_file, options)
-    :reset(file, part) => run_reset(read_rig(file), part)
+    :locate(file, part, options) => answer_locate(read_rig(file), part, options)
+    :move(file, part, options) => answer_move(read_rig(file), part, options)
+    :calibrate(file, part, options) => answer_calibrate(read_rig(file), part, options)
+    :apply(file, run_file, options) => answer_apply(file, run_file, options)
+    :reset(file, part) => answer_reset(read_rig(file), part)
   }
 }
 
@@ -170,19 +146,41 @@ fn stop(exit_code: u8, message: Str) -> u8 {
   io.report(exit_code, "mounts: {system.unquoted_line(message)}")
 }
 
+fn at_line(line_number: Int, message: Str) -> Text { "line {line_number}: {message}" }
+
+fn name_of(file: cli.FileOrDash) -> Str {
+  if file.path() is none { "standard input" } else { file.text() }
+}
+
+// `apply` reads two files, so its messages say which one they're about.
+fn stop_at_mistake(command: Command, bad: BadFile) -> u8 {
+  message = at_line(bad.mistake.line_number, bad.mistake.message)
+  stop(
+    bad_input,
+    if command is :apply(_, _, _) { "{name_of(bad.file)}: {message}" } else { message },
+  )
+}
+
+// What `apply` refuses is always its run.
+fn refuse(command: Command, message: Str) -> u8 {
+  :apply(_, run_file, _) = command else return stop(refused, message)
+  stop(refused, "{name_of(run_file)}: {message}")
+}
+
 fn main() -> u8 {
   command = cli.read<Command>("mounts", reject_repeats: true) catch e { return cli.report(e) }
-  output = run(command) catch failure {
+  output = answer(command) catch failure {
     return match failure {
       io.Error(error) => stop(bad_input, "{error}")
-      Mistake(mistake) => stop(bad_input, at_line(mistake.line_number, mistake.message))
+      TwoDashes(_) => stop(bad_input, "FILE and RUN can't both be standard input")
       UnknownUnit(unknown) => stop(bad_input, unknown.message)
       BadOption(option) => stop(bad_input, "--{option.name}: {option.message}")
-      Refusal(refusal) => stop(refused, refusal.message)
-      Unreadable(result) => stop(refused, result.message())
-      LookupError(error) => stop(refused, error.message())
-      TwoDashes(_) => stop(bad_input, "FILE and RUN can't both be standard input")
-      InFile(error) => stop(error.exit_code, "{name_of(error.file)}: {error.message}")
+      BadFile(bad) => stop_at_mistake(command, bad)
+      LookupError(error) => refuse(command, error.message())
+      Refusal(refusal) => refuse(command, refusal.message)
+      RefusedLine(refusal) => refuse(command, at_line(refusal.line_number, refusal.message))
+      Conflicts(conflicts) => refuse(command, conflicts.message())
+      Unreadable(result) => refuse(command, result.message())
     }
   }
 
