@@ -1,6 +1,7 @@
 // The top level of a file: its tolerance, its assemblies and its one vehicle.
 import ./geometry { Tolerance, default_tolerance }
-import ./lines { Line, Mistake, check_line_breaks, has_lone_cr, has_unicode_break }
+import ./line_breaks { check_line_breaks, has_bad_break, names_bad_break }
+import ./lines { Line, Mistake }
 import ./numbers { Reader }
 import ./outline { Block, Cursor }
 
@@ -17,7 +18,7 @@ pub type Description {
   pub readonly assemblies: List<Section>,
   pub readonly vehicle: Section,
 }
-  claim not has_lone_cr(@source.bytes) and not has_unicode_break(@source.bytes)
+  claim not has_bad_break(@source.bytes)
   claim @vehicle.is_read_from(@source.bytes)
   claim every assembly in @assemblies {
     assembly.is_read_from(@source.bytes)
@@ -61,12 +62,8 @@ fn unknown_statement(line: Line) -> Mistake {
 
 pub fn Description.read(source: Str) -> Description {
   claim if succeeds { result.source == source }
-  claim if has_lone_cr(source.bytes) {
-    fails Mistake(mistake) and mistake.is_at_first_lone_cr(source.bytes)
-  }
-
-  claim if has_unicode_break(source.bytes) and not has_lone_cr(source.bytes) {
-    fails Mistake(mistake) and mistake.is_at_first_unicode_break(source.bytes)
+  claim if has_bad_break(source.bytes) {
+    fails Mistake(mistake) and names_bad_break(mistake, source.bytes)
   }
 
   check_line_breaks(source)

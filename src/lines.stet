@@ -17,82 +17,6 @@ spec fn bytes_of(words: [Word]) -> [u8] { words.flat_map(word => word.gap.bytes 
 
 pub spec fn Line.bytes(self) -> [u8] { @indent.bytes + bytes_of(@words) + @tail.bytes }
 
-spec fn is_lone_cr(source: [u8], at: Int) -> Bool {
-  source.get(at) == '\r' and source.get(at + 1) != '\n'
-}
-
-pub spec fn has_lone_cr(source: [u8]) -> Bool {
-  any at in 0..source.size { is_lone_cr(source, at) }
-}
-
-// Lines are counted by their LFs.
-pub spec fn Mistake.is_at_first_lone_cr(self, source: [u8]) -> Bool {
-  any at in 0..source.size {
-    is_lone_cr(source, at)
-      and @line_number == source[..at].count(byte => byte == '\n') + 1
-      and every earlier in 0..at { not is_lone_cr(source, earlier) }
-  }
-}
-
-// U+0085, U+2028 or U+2029 starts at `at`, in UTF-8.
-spec fn is_unicode_break(source: [u8], at: Int) -> Bool {
-  (first, second, third) = (source.get(at), source.get(at + 1), source.get(at + 2))
-  (first == 0xc2 and second == 0x85)
-    or (first == 0xe2 and second == 0x80 and (third == 0xa8 or third == 0xa9))
-}
-
-pub spec fn has_unicode_break(source: [u8]) -> Bool {
-  any at in 0..source.size { is_unicode_break(source, at) }
-}
-
-pub spec fn Mistake.is_at_first_unicode_break(self, source: [u8]) -> Bool {
-  any at in 0..source.size {
-    is_unicode_break(source, at)
-      and @line_number == source[..at].count(byte => byte == '\n') + 1
-      and every earlier in 0..at { not is_unicode_break(source, earlier) }
-  }
-}
-
-fn bad_line_break(source: [u8], at: Size, what: Str) -> Mistake {
-  Mistake {
-    line_number: source[..at].count(byte => byte == '\n') + 1,
-    message: "there's {what}: a line has to end with LF or CR LF",
-  }
-}
-
-// Returns the name of the Unicode line break that `rest` starts with, if it does.
-fn unicode_break_name(rest: [u8]) -> Str? {
-  match rest {
-    [0xc2, 0x85, ..] => "U+0085"
-    [0xe2, 0x80, 0xa8, ..] => "U+2028"
-    [0xe2, 0x80, 0xa9, ..] => "U+2029"
-    else => none
-  }
-}
-
-// An editor may start a new line at a CR with no LF, or at a Unicode line break, so what looks like
-// a statement could be part of a comment.
-pub fn check_line_breaks(source: [u8]) {
-  claim fails == (has_lone_cr(source) or has_unicode_break(source))
-  claim if fails Mistake(mistake) {
-    if has_lone_cr(source) {
-      mistake.is_at_first_lone_cr(source)
-    } else {
-      mistake.is_at_first_unicode_break(source)
-    }
-  }
-
-  for at, byte in source {
-    if byte == '\r' and source.get(at + 1) != '\n' { fail bad_line_break(source, at, "a lone CR") }
-  }
-
-  for at in 0..source.size {
-    if unicode_break_name(source[at..]) is some(name) {
-      fail bad_line_break(source, at, "a Unicode line break, {name}")
-    }
-  }
-}
-
 const spaces = ascii_set(" \t")
 const word_ends = ascii_set(" \t\{}")
 

@@ -6,7 +6,8 @@ import ./applying { apply_run, report_run }
 import ./calibrating { calibrate }
 import ./calibration { Measurement }
 import ./header { PartPath, is_name }
-import ./lines { Line, Mistake, check_line_breaks }
+import ./line_breaks { check_line_breaks }
+import ./lines { Line, Mistake }
 import ./numbers { Dimension, UnknownUnit }
 import ./ordering { Conflicts }
 import ./position { Position }

@@ -2,7 +2,8 @@
 import ./calibration { Measurement }
 import ./description { read_tolerance }
 import ./geometry { Tolerance }
-import ./lines { Line, Mistake, check_line_breaks, has_lone_cr, has_unicode_break }
+import ./line_breaks { check_line_breaks, has_bad_break, names_bad_break }
+import ./lines { Line, Mistake }
 import ./outline { Block, Cursor }
 import ./position { Position }
 import ./rotation { Rotation }
@@ -68,12 +69,8 @@ fn MeasureBlock.read(block: Block) -> MeasureBlock {
 }
 
 pub fn Run.read(source: Str) -> Run {
-  claim if has_lone_cr(source.bytes) {
-    fails Mistake(mistake) and mistake.is_at_first_lone_cr(source.bytes)
-  }
-
-  claim if has_unicode_break(source.bytes) and not has_lone_cr(source.bytes) {
-    fails Mistake(mistake) and mistake.is_at_first_unicode_break(source.bytes)
+  claim if has_bad_break(source.bytes) {
+    fails Mistake(mistake) and names_bad_break(mistake, source.bytes)
   }
 
   check_line_breaks(source)
