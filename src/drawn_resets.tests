@@ -8,10 +8,6 @@ import ./resetting { reset }
 import ./rig { Rig }
 import ./untouched_lines { Row, rows_of }
 
-fn vehicle_in(model: DrawnRig, text: Str) -> Str {
-  text[model.above.size..text.size - model.below.size]
-}
-
 fn is_pose_of(row: Row, part: [Text]) -> Bool {
   row.owner == part and row.subject is "position" | "rotation"
 }
@@ -20,7 +16,7 @@ fn is_pose_of(row: Row, part: [Text]) -> Bool {
 // Every other part has to be refused, or to leave the text as it is.
 fn each_reset(seed: u64, check: fn(DrawnRig, Rig, PartPath, Text)) {
   each_edit(seed, (model, _, made, rig) => {
-    rows = rows_of(vehicle_in(model, made.text))
+    rows = rows_of(model.vehicle_in(made.text))
     for part, _ in rig.parts {
       if rows.any(row => row.owner == part and row.subject == "open" and not row.is_override) {
         var reason = ""
@@ -60,11 +56,11 @@ test "a reset part sits as its assembly has it, now and later, and no other chan
     expect reset(after, part) == text
 
     // If the vehicle's block has no poses at all, then each part has its assembly's.
-    bare = with_poses(vehicle_in(model, before.description.source), "", "")
+    bare = with_poses(model.vehicle_in(before.description.source), "", "")
     drawing = model.above + model.below
     redrawn = with_poses(drawing, "position 7 8 9 mm", "rotation rpy 1 2 3 deg")
     for assemblies in [drawing, redrawn] {
-      expect Rig.read(assemblies + vehicle_in(model, text)).get(part).part.local_pose()
+      expect Rig.read(assemblies + model.vehicle_in(text)).get(part).part.local_pose()
         == Rig.read(assemblies + bare).get(part).part.local_pose()
     }
   })
@@ -102,8 +98,8 @@ fn rows_after_reset(rows: [Row], part: [Text]) -> List<Row> {
 test "a reset takes out only the pose and emptied overrides, and no comment strays" (seed: u64) {
   each_reset(seed, (model, before, part, text) => {
     source = before.description.source
-    expected = rows_after_reset(rows_of(vehicle_in(model, source)), part)
-    actual = rows_of(vehicle_in(model, text))
+    expected = rows_after_reset(rows_of(model.vehicle_in(source)), part)
+    actual = rows_of(model.vehicle_in(text))
     expect actual.map(row => row.shown()) == expected.map(row => row.shown())
 
     // Blank lines only come or go next to a line that does, or after a comment that's left loose.

@@ -20,6 +20,9 @@ pub data DrawnRig {
 
 pub fn DrawnRig.source(self) -> Text { "{@above}{@vehicle}{@below}" }
 
+// Returns the vehicle's block, from this description as it is or as an edit left it.
+pub fn DrawnRig.vehicle_in(self, text: Str) -> Str { text[@above.size..text.size - @below.size] }
+
 // There are few names, so that they often clash, and one starts with another.
 pub const names: List<Text> = ["a", "ab", "b", "c.1", "uses"]
 

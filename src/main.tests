@@ -430,35 +430,32 @@ test "reset refuses a part with no assembly, and a name or a file that's wrong" 
   })
 }
 
-// In these descriptions, [ and ] stand for braces, and each > for a tab.
-fn tabbed(text: Str) -> Text {
-  text.replace("[", "\{").replace("]", "}").replace(">", "\t") + "\n"
-}
-
 test "a comment that's wrapped with tabs stays whole above a line with spaces" with scenarios {
-  input = tabbed("""
-    vehicle van [
-      mount roof [
+  input = """
+    vehicle van \{
+      mount roof \{
         position 1200 0 1850 mm     # taped before the rack went on,
-    >>>># so this is 5 mm too low
-        scanner laser [
-        ]
-      ]
-    ]
-    """)
+    \t\t\t\t# so this is 5 mm too low
+        scanner laser \{
+        }
+      }
+    }
 
-  moved = tabbed("""
-    vehicle van [
-      mount roof [
+    """
+
+  moved = """
+    vehicle van \{
+      mount roof \{
         position 1200 0 1850 mm     # taped before the rack went on,
-    >>>># so this is 5 mm too low
-      ]
+    \t\t\t\t# so this is 5 mm too low
+      }
 
-      scanner laser [
+      scanner laser \{
         position 1.2 0 1.85 m
-      ]
-    ]
-    """)
+      }
+    }
+
+    """
 
   with_tool(() => {
     expect run_command("move - laser --under van", input: input) == CommandResult { stdout: moved }
@@ -468,16 +465,17 @@ test "a comment that's wrapped with tabs stays whole above a line with spaces" w
 }
 
 test "a comment with spaces that lines up with a part with tabs is that part's" with scenarios {
-  input = tabbed("""
-    vehicle van [
-    >mount roof [
-    >>position 1200 0 1850 mm  # taped
+  input = """
+    vehicle van \{
+    \tmount roof \{
+    \t\tposition 1200 0 1850 mm  # taped
             # On loan until March.
-    >>scanner laser [
-    >>]
-    >]
-    ]
-    """)
+    \t\tscanner laser \{
+    \t\t}
+    \t}
+    }
+
+    """
 
   with_tool(() => {
     expect run_command(`calibrate - roof --rotation "rpy 0 0 1 deg"`, input: input)
@@ -486,20 +484,21 @@ test "a comment with spaces that lines up with a part with tabs is that part's" 
 }
 
 test "a move removes an emptied override that's below a wrapped comment" with scenarios {
-  start = tabbed("""
-    assembly pod [
-      bracket plate [
-      ]
-    ]
+  start = """
+    assembly pod \{
+      bracket plate \{
+      }
+    }
 
-    vehicle van [
-      mount left uses pod [
+    vehicle van \{
+      mount left uses pod \{
         position 1 0 0 m  # taped,
                           # not surveyed
-    """)
 
-  input = start + tabbed("    override plate [\n      camera eye [\n      ]\n    ]\n  ]\n]")
-  stdout = start + tabbed("  ]\n\n  camera eye [\n    position 1 0 0 m\n  ]\n]")
+    """
+
+  input = start + source_of("|    override plate [|      camera eye [|      ]|    ]|  ]|]")
+  stdout = start + source_of("|  ]||  camera eye [|    position 1 0 0 m|  ]|]")
   with_tool(() => {
     expect run_command("move - eye --under van", input: input) == CommandResult { stdout }
   })

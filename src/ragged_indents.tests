@@ -1,5 +1,5 @@
 // Edits drawn descriptions whose lines have any mix of tabs and spaces. Whose each comment is,
-// before and after, is worked out from plain rows by the rule in NOTES.md.
+// before and after, is worked out from plain rows by the rule in README.md and NOTES.md.
 import random { Rng }
 import ./drawn_edits { each_edit_of, is_on, renamed }
 import ./drawn_poses { pick }
@@ -78,7 +78,7 @@ fn indent_to_beat(rows: [Row], at: Int) -> Text {
 // Returns the vehicle's rows, in which the later lines of a wrapped comment have a subject such as
 // "end of position".
 fn tied_rows(model: DrawnRig, text: Str) -> List<Row> {
-  plain = rows_of(text[model.above.size..text.size - model.below.size])
+  plain = rows_of(model.vehicle_in(text))
   var rows = copy plain
   for at in 1..rows.size {
     above = copy rows[at - 1]

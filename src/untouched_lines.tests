@@ -114,9 +114,8 @@ pub fn Row.shown(self) -> Text { "{@owner.join("/")}, {@subject}: {@indent}{@cod
 test "an edit leaves other lines as they were, and each comment with its line or part" (seed: u64) {
   each_edit(seed, (model, before, made, _) => {
     source = before.description.source
-    (start, rest) = (model.above.size, model.below.size)
-    was = made.survivors(rows_of(source[start..source.size - rest]))
-    now = made.survivors(rows_of(made.text[start..made.text.size - rest]))
+    was = made.survivors(rows_of(model.vehicle_in(source)))
+    now = made.survivors(rows_of(model.vehicle_in(made.text)))
     expect now.map(row => row.shown()) == was.map(row => row.shown())
 
     // Blank lines only come or go next to a line that does.

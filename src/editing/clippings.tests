@@ -1,5 +1,5 @@
 import ../helpers { source_of }
-import ./edits { moved, vehicle_with }
+import ./edits { expect_moved, moved }
 
 test "a block takes along the comments directly above it, and is indented to fit" {
   before = """
@@ -42,6 +42,5 @@ test "cutting a part of an instance omits it there" {
 
 test "a moved line is indented by its columns, whether it has tabs or spaces" {
   before = "\tm b [|        # on loan|\t\tm s [|            position 1|\t\t]|\t]"
-  expect moved(vehicle_with(before), "b/s", "")
-    == vehicle_with("\tm b [|\t]||\t# on loan|\tm s [|\t    position 1|\t]")
+  expect_moved(before, "b/s", "", "\tm b [|\t]||\t# on loan|\tm s [|\t    position 1|\t]")
 }

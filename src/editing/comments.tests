@@ -1,4 +1,5 @@
-import ./edits { cleared, moved, vehicle_with, with_statement }
+import ../helpers { source_of }
+import ./edits { expect_cleared, expect_moved, moved, with_statement }
 
 const wrapped = """
   vehicle v \{
@@ -37,8 +38,10 @@ test "a comment that lines up with a part is that part's, however unevenly they'
 }
 
 test "another line's wrapped comment doesn't keep a cleared override" {
-  expect cleared("position 0 # x,|    # y|override b [|position 1|]|omit c|")
-    == "position 0 # x,|    # y|omit c|"
+  expect_cleared(
+    "position 0 # x,|    # y|override b [|position 1|]|omit c|",
+    "position 0 # x,|    # y|omit c|",
+  )
 }
 
 test "clearing a pose passes no comment to another line or part" {
@@ -55,12 +58,14 @@ test "clearing a pose passes no comment to another line or part" {
     ("omit d # d,|  # gone|position 1|  m c [|  ]|", "omit d # d,|  # gone||  m c [|  ]|"),
   )
 
-  expect cleared("override b [|{before}]|") == "override b [|{after}]|"
+  expect_cleared("override b [|{before}]|", "override b [|{after}]|")
 }
 
 test "a comment that's wrapped with tabs doesn't keep a cleared override" {
-  expect cleared("    position 0 # x,|\t\t# y|    override b [|position 1|]|")
-    == "    position 0 # x,|\t\t# y|"
+  expect_cleared(
+    "    position 0 # x,|\t\t# y|    override b [|position 1|]|",
+    "    position 0 # x,|\t\t# y|",
+  )
 }
 
 test "a moved comment is re-indented to stay with its line or part" {
@@ -83,23 +88,26 @@ test "a moved comment is re-indented to stay with its line or part" {
     ),
   )
 
-  expect moved(vehicle_with(before), "b/s", "") == vehicle_with(after)
+  expect_moved(before, "b/s", "", after)
 }
 
 test "a moved comment keeps its place in the part if it can" {
   part = "m s [|  position 1|     # far in|  rotation 2  # x|# margin|     # far in|]"
-  expect moved(vehicle_with("m b [|{part}|]"), "b/s", "") == vehicle_with("m b [|]||{part}")
+  expect_moved("m b [|{part}|]", "b/s", "", "m b [|]||{part}")
 }
 
 test "a comment stays loose when the file's step changes with the vehicle's first part" {
   (first, other) = ("    m s [|    ]", "  m c [  # steel|      # loose|  ]")
-  expect moved(vehicle_with("{first}|{other}"), "s", "")
-    == vehicle_with("{other.replace("steel|", "steel||")}||  m s [|  ]")
+  expect_moved("{first}|{other}", "s", "", "{other.replace("steel|", "steel||")}||  m s [|  ]")
 }
 
 test "a moved part's comment doesn't become the end of its new parent's" {
-  expect moved(vehicle_with("  m b [  # steel|  ]||      # on loan|  m s [|  ]"), "s", "b")
-    == vehicle_with("  m b [  # steel|    # on loan|    m s [|    ]|  ]")
+  expect_moved(
+    "  m b [  # steel|  ]||      # on loan|  m s [|  ]",
+    "s",
+    "b",
+    "  m b [  # steel|    # on loan|    m s [|    ]|  ]",
+  )
 }
 
 test "the comments on either side of a part that leaves pass to nothing else" {
@@ -113,14 +121,17 @@ test "the comments on either side of a part that leaves pass to nothing else" {
     ("omit d # d|  # loose||  m s [|  ]|m c [|]", "omit d # d||  # loose||m c [|]"),
   )
 
-  expect moved(vehicle_with("m b [|{before}|]"), "b/s", "")
-    == vehicle_with("m b [|{after}|]||m s [|]")
+  expect_moved("m b [|{before}|]", "b/s", "", "m b [|{after}|]||m s [|]")
 }
 
 test "a new line isn't indented so far that it takes the end of the comment above" {
   lines = "m a uses p [|    position 1 # x,|   # y|  override b [|  ]|]"
-  expect with_statement(vehicle_with(lines), "a", "rotation 2")
-    == vehicle_with(lines.replace("# y|", "# y|  rotation 2|"))
-  expect moved(vehicle_with(lines), "a/b", "")
-    == vehicle_with("m a uses p [|    position 1 # x,|   # y|  omit b|]||override b [|]")
+  source = source_of("vehicle v [|{lines}|]")
+  expect with_statement(source, "a", "rotation 2") == source.replace("# y\n", "# y\n  rotation 2\n")
+  expect_moved(
+    lines,
+    "a/b",
+    "",
+    "m a uses p [|    position 1 # x,|   # y|  omit b|]||override b [|]",
+  )
 }

@@ -1,6 +1,7 @@
 // Makes each kind of edit to a vehicle's text alone, whose numbers and assemblies needn't be real.
 import ../description { Description }
 import ../header { split_path }
+import ../helpers { source_of }
 import ../lines { Line }
 import ../outline { Block }
 import ./clippings { move_block }
@@ -31,16 +32,15 @@ pub fn moved(source: Str, from: Str, to: Str) -> Text {
   })
 }
 
-// Clears the pose of a/b, in an instance that has just these lines. Here [ and ] stand for braces,
-// and each | is a line break, so that blank lines and indents are as they're written.
-pub fn cleared(lines: Str) -> Text {
-  (start, end) = ("vehicle v \{\n m a uses p \{\n", " }\n}")
-  source = start + lines.replace("[", "\{").replace("]", "}").replace("|", "\n") + end
-  text = edited(source, "", (layout, edit vehicle) => clear_pose(layout, edit vehicle, ["a", "b"]))
-  text.trim_prefix(start).trim_suffix(end).replace("\{", "[").replace("}", "]").replace("\n", "|")
+// Moves a part of a vehicle that has just the lines `before`, which are written as for `source_of`.
+pub fn expect_moved(before: Str, from: Str, to: Str, after: Str) {
+  expect moved(source_of("vehicle v [|{before}|]"), from, to) == source_of("vehicle v [|{after}|]")
 }
 
-// Returns a vehicle with these lines, which are written as for `cleared`.
-pub fn vehicle_with(lines: Str) -> Text {
-  "vehicle v [|{lines}|]".replace("[", "\{").replace("]", "}").replace("|", "\n")
+// Clears the pose of b, in an instance that has just the lines `before`. Each of them ends with
+// a |.
+pub fn expect_cleared(before: Str, after: Str) {
+  source = source_of("vehicle v [| m a uses p [|{before} ]|]")
+  text = edited(source, "", (layout, edit vehicle) => clear_pose(layout, edit vehicle, ["a", "b"]))
+  expect text == source_of("vehicle v [| m a uses p [|{after} ]|]")
 }

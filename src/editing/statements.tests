@@ -1,5 +1,5 @@
 import ../helpers { source_of }
-import ./edits { cleared, with_statement }
+import ./edits { expect_cleared, with_statement }
 
 test "a statement keeps its own comment, and a position goes before a rotation" {
   (before, statement, after) = each(
@@ -28,7 +28,7 @@ test "clearing a pose drops an empty override, and closes up the blank lines" {
     ("override b [|position 1|override c [|]|]|", "override b [|override c [|]|]|"),
   )
 
-  expect cleared(before) == after
+  expect_cleared(before, after)
 }
 
 test "clearing a pose leaves its comments in the override" {
@@ -41,5 +41,5 @@ test "clearing a pose leaves its comments in the override" {
     ("# x|override b [|position 1|]|omit c|", "# x|override b [|]|omit c|"),
   )
 
-  expect cleared(before) == after
+  expect_cleared(before, after)
 }
