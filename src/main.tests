@@ -208,17 +208,25 @@ fn apply_to_pods(short_run: Str) -> CommandResult {
   run_command("apply pods.rig jan.run")
 }
 
-// Returns pods.rig with an override at the end of its left pod.
-fn pods_with(override: Str) -> Text {
-  added = source_of(override).lines().map(line => "    {line}\n").join("")
-  pods.replace(" 90 deg\n", " 90 deg\n\n{added}")
+fn indented(text: Str, indent: Str) -> Text {
+  text.lines().map(line => if line.is_empty() { "\n" } else { "{indent}{line}\n" }).join("")
+}
+
+// Returns the description with more lines at the end of its left or right pod, after a blank line.
+fn with_in_pod(source: Str, side: Str, lines: Str) -> Text {
+  start = source.find_bytes("mount {side} uses pod") else panic("it has that pod")
+  end = start + (source[start..].find_bytes("\n  }\n") else panic("the pod ends"))
+  "{source[..=end]}\n{indented(lines, "    ")}{source[end + 1..]}"
 }
 
 test "apply measures from a part as the run leaves it" with scenarios {
   laser = "measure left/plate/laser from chin [ position -2003 550 1451 mm ]"
   chin = "measure chin [ position 3605 0 450 mm  # exactly the limit ]"
-  stdout =
-    pods_with("override plate [ override laser [ position 0 -2 39 mm ] ]").replace("3.60", "3.605")
+  stdout = with_in_pod(
+    pods,
+    "left",
+    source_of("override plate [ override laser [ position 0 -2 39 mm ] ]"),
+  ).replace("3.60", "3.605")
   with_tool(() => {
     expect apply_to_pods("# January; limit 5 mm 1 deg; {laser} {chin}") == CommandResult { stdout }
     expect run_command("apply - jan.run", input: stdout) == CommandResult { stdout }
@@ -233,7 +241,11 @@ test "apply adjusts a carrier after the parts that are on it" with scenarios {
     measure left/plate/laser [ position 0 0 40 mm ]
     """)
 
-  stdout = pods_with("override plate [ override laser [ position 0 0 40 mm ] ]")
+  stdout = with_in_pod(
+    pods,
+    "left",
+    source_of("override plate [ override laser [ position 0 0 40 mm ] ]"),
+  )
     .replace("1600 550.0 1850", "1603 550.0 1848")
     .replace(" 90 deg", " 91 deg")
 
@@ -246,7 +258,7 @@ test "apply swings one carrier and shifts another" with scenarios {
   swing = "measure right/plate/laser from chin [ adjust right; rotation rpy 90 0 -90 deg ]"
   shift =
     "measure left/plate/laser from right/plate/laser [ position -1100 3 0 mm; adjust left/plate ]"
-  stdout = pods_with("override plate [ position 0 0 15 mm ]")
+  stdout = with_in_pod(pods, "left", source_of("override plate [ position 0 0 15 mm ]"))
     .replace("160 -55 185", "165 -55 190")
     .replace("0 0 -90", "90 0 -90")
 
@@ -327,48 +339,42 @@ test "a run that's over its limit is reported, but not applied" with scenarios {
   })
 }
 
-// Returns the lines as they're written at the end of a pod, after a blank line.
-fn in_pod(override: Str) -> Text {
-  if override.is_empty() { return "" }
-  "\n" + override.lines().map(line => if line.is_empty() { "\n" } else { "    {line}\n" }).join("")
-}
+const uncalibrated: Str = """
+  assembly pod \{
+    bracket plate \{
+      position 0 0 12.0 mm
 
-fn two_pods(left: Str, right: Str = "") -> Text {
-  """
-    assembly pod \{
-      bracket plate \{
-        position 0 0 12.0 mm
+      scanner laser \{
+        position 0.00 0.00 1.50 in  # from the data sheet
+        rotation rpy 0.0 0.0 180.0 deg
+      }
 
-        scanner laser \{
-          position 0.00 0.00 1.50 in  # from the data sheet
-          rotation rpy 0.0 0.0 180.0 deg
-        }
-
-        camera eye \{
-          position 30 0 0 mm
-        }
+      camera eye \{
+        position 30 0 0 mm
       }
     }
+  }
 
-    vehicle van \{
-      mount left uses pod \{
-        position 1600 550.0 1850 mm  # taped
-        rotation rpy 0 0 90 deg
-    {in_pod(left)}  }
-
-      mount right uses pod \{
-        position 160 -55 185 cm
-    {in_pod(right)}  }
+  vehicle van \{
+    mount left uses pod \{
+      position 1600 550.0 1850 mm  # taped
+      rotation rpy 0 0 90 deg
     }
 
-    """
+    mount right uses pod \{
+      position 160 -55 185 cm
+    }
+  }
+
+  """
+
+// Adds an override of a pod's plate, with blank lines between the paragraphs.
+fn with_plate(source: Str, side: Str, paragraphs: [Str]) -> Text {
+  inside = paragraphs.map(short => indented(source_of(short), "  ")).join("\n")
+  with_in_pod(source, side, "override plate \{\n{inside}}")
 }
 
-// Returns an override of the plate, with blank lines between the paragraphs.
-fn plate_with(paragraphs: [Str]) -> Text {
-  indented = paragraphs.map(short => source_of(short).lines().map(line => "  {line}\n").join(""))
-  "override plate \{\n{indented.join("\n")}}"
-}
+fn left_plate(paragraphs: [Str]) -> Text { with_plate(uncalibrated, "left", paragraphs) }
 
 const calibrated_laser: Str =
   "override laser [ position 0.008 -0.058 1.512 in; rotation rpy 0.05 -0.12 179.8 deg ]"
@@ -382,46 +388,46 @@ fn reset_in(source: Str, part: Str) -> CommandResult {
 }
 
 test "reset removes the overrides that it leaves empty, in one instance" with scenarios {
-  plate = plate_with([calibrated_laser])
+  stdout = with_plate(uncalibrated, "right", [calibrated_laser])
   with_tool(() => {
-    expect reset_in(two_pods(plate, plate), "left/plate/laser")
-      == CommandResult { stdout: two_pods("", plate) }
-    expect reset_in(two_pods(plate_with([shifted, calibrated_laser])), "left/plate/laser")
-      == CommandResult { stdout: two_pods(plate_with([shifted])) }
+    expect reset_in(with_plate(stdout, "left", [calibrated_laser]), "left/plate/laser")
+      == CommandResult { stdout }
+    expect reset_in(left_plate([shifted, calibrated_laser]), "left/plate/laser")
+      == CommandResult { stdout: left_plate([shifted]) }
   })
 }
 
 test "reset keeps an override's omissions, added parts and inner overrides" with scenarios {
-  plate = plate_with(["{shifted}; rotation rpy 0 0 0.2 deg; omit eye", calibrated_laser, tag])
-  stdout = two_pods(plate_with(["omit eye", calibrated_laser, tag]))
+  source = left_plate(["{shifted}; rotation rpy 0 0 0.2 deg; omit eye", calibrated_laser, tag])
+  stdout = left_plate(["omit eye", calibrated_laser, tag])
   with_tool(() => {
-    expect reset_in(two_pods(plate), "left/plate") == CommandResult { stdout }
+    expect reset_in(source, "left/plate") == CommandResult { stdout }
   })
 }
 
 test "reset reads standard input, and keeps CR LF" with scenarios {
-  input = two_pods("", plate_with(["rotation rpy 0 0 0.2 deg"])).replace("\n", "\r\n")
-  stdout = two_pods("").replace("\n", "\r\n")
+  input = with_plate(uncalibrated, "right", ["rotation rpy 0 0 0.2 deg"]).replace("\n", "\r\n")
+  stdout = uncalibrated.replace("\n", "\r\n")
   with_tool(() => {
     expect run_command("reset - van/right/plate", input: input) == CommandResult { stdout }
   })
 }
 
 test "reset prints the file unchanged if the part has no line to take out" with scenarios {
-  source = two_pods(plate_with([calibrated_laser]))
+  source = left_plate([calibrated_laser])
   with_tool(() => {
     expect reset_in(source, "left/plate") == CommandResult { stdout: source }
   })
 }
 
 test "reset refuses a part with no assembly, and a name or a file that's wrong" with scenarios {
-  source = two_pods(plate_with([calibrated_laser]))
+  source = left_plate([calibrated_laser])
   no_pose = error(1, "the part is declared in the vehicle's block, so it has no pose to go back to")
   with_tool(() => {
     expect reset_in(source, "left") == no_pose
     expect reset_in(source, "van")
       == error(1, "the part is the vehicle, so it has no pose to go back to")
-    expect reset_in(two_pods(plate_with([shifted, tag])), "tag") == no_pose
+    expect reset_in(left_plate([shifted, tag]), "tag") == no_pose
     expect reset_in(source, "laser")
       == error(1, `"laser" names 2 parts: van/left/plate/laser, van/right/plate/laser`)
     expect reset_in(source, "radar") == error(1, `there's no part named "radar"`)
@@ -548,10 +554,6 @@ const one_omission: Str = """
 
   """
 
-fn in_left_pod(lines: Str) -> Text {
-  one_omission.replace(" 90 deg\n", " 90 deg\n{in_pod(lines)}")
-}
-
 test "list leaves out a part that one instance omits" with scenarios {
   stdout = """
     van (vehicle)
@@ -594,7 +596,7 @@ test "an instance can't be moved under a part that it has from its assembly" wit
 
 test "a part of an instance that's only renamed gets its own pose, for good" with scenarios {
   base = source_of("bracket base uses pod/plate [ position 0 0 12.0 mm ]")
-  stdout = in_left_pod("omit plate\n\n{base}")
+  stdout = with_in_pod(one_omission, "left", "omit plate\n\n{base}")
   with_tool(() => {
     expect run_command("move - left/plate --under left --as base", input: one_omission)
       == CommandResult { stdout }
@@ -605,7 +607,11 @@ test "a part of an instance that's only renamed gets its own pose, for good" wit
 
 test "calibrate converts a measurement from the vehicle to the assembly's units" with scenarios {
   measured = `--relative-to van --position "1600 552.54 1900.608 mm"`
-  stdout = in_left_pod(source_of("override plate [ override laser [ position 0.1 0.00 1.52 in ] ]"))
+  stdout = with_in_pod(
+    one_omission,
+    "left",
+    source_of("override plate [ override laser [ position 0.1 0.00 1.52 in ] ]"),
+  )
   with_tool(() => {
     expect run_command("calibrate - left/plate/laser {measured}", input: one_omission)
       == CommandResult { stdout }
@@ -614,8 +620,10 @@ test "calibrate converts a measurement from the vehicle to the assembly's units"
 
 test "reset keeps the void calibration's comments" with scenarios {
   position = "position 0.4 0 12.3 mm  "
-  input = in_left_pod(
-    source_of("override plate [ # calibrated 3 Jan, serial 4411; {position}# to 0.01 mm ]")
+  input = with_in_pod(
+    one_omission,
+    "left",
+    source_of("override plate [ # calibrated 3 Jan, serial 4411; {position}# to 0.01 mm ]"),
   )
 
   with_tool(() => {
