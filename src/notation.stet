@@ -1,4 +1,5 @@
 // The ways to write a rotation as numbers. Angles are in radians here.
+import arrays
 import math { pi, tau }
 import extra/space { EulerOrder, Mat3 }
 import ./geometry { Turn, Vector, angle_between }
@@ -116,15 +117,17 @@ fn locked_angles(
 }
 
 // Returns the first of the candidates that change the fewest angles.
-fn fewest_changes(candidates: [[F64; 3]], previous: [F64], slack: F64) -> List<F64> {
-  wrapped =
-    candidates.map(angles => List.filled_by(3, at => wrap_angle(angles[at], previous[at], slack)))
+fn fewest_changes(candidates: [[F64; 3]], previous: [F64], slack: F64) -> [F64; 3] {
+  wrapped = candidates.map(angles => {
+    arrays.map([0, 1, 2], at => wrap_angle(angles[at], previous[at], slack))
+  })
+
   wrapped.min_by(angles => [0, 1, 2].count(at => angles[at] != previous[at]))
     else panic("there's always a candidate")
 }
 
 // Returns the usual angles, and then the other set's if those are nearer to the previous ones.
-fn to_euler(turn: Turn, order: EulerOrder, previous: [F64], slack: F64) -> List<List<F64>> {
+fn to_euler(turn: Turn, order: EulerOrder, previous: [F64], slack: F64) -> List<[F64; 3]> {
   (first, second, third) = turn.to_euler(order)
   usual = [first, second, third]
   other = [first + pi, if order.repeats { -second } else { pi - second }, third + pi]
