@@ -3,6 +3,32 @@ import ../helpers { source_of }
 import ../main { error, van, with_tool }
 import ./rigs { one_omission, with_in_pod }
 
+const small: Str = embed "../../examples/small.rig"
+
+test "move takes a scanner from the bumper to the roof, as README.md shows" with scenarios {
+  stdout = """
+    vehicle van \{
+      mount roof \{
+        position 1.20 0 1.85 m
+
+        # On loan until March.
+        scanner chin \{
+          position 2480 0.0 -1425 mm  # taped
+        }
+      }
+
+      mount bumper \{
+        position 3.60 0 0.45 m
+      }
+    }
+
+    """
+
+  with_tool(() => {
+    expect run_command("move - chin --under roof", input: small) == CommandResult { stdout }
+  })
+}
+
 test "move prints the whole file, or nothing" with scenarios {
   with_tool(() => {
     moved = run_command("move van.rig chin --under roof").stdout
