@@ -1,5 +1,4 @@
 // The ways to write a rotation as numbers. Angles are in radians here.
-import arrays
 import math { pi, tau }
 import extra/space { EulerOrder, Mat3 }
 import ./geometry { Turn, Vector, angle_between }
@@ -118,9 +117,10 @@ fn locked_angles(
 
 // Returns the first of the candidates that change the fewest angles.
 fn fewest_changes(candidates: [[F64; 3]], previous: [F64], slack: F64) -> [F64; 3] {
-  wrapped = candidates.map(angles => {
-    arrays.map([0, 1, 2], at => wrap_angle(angles[at], previous[at], slack))
-  })
+  var wrapped = copy candidates
+  for edit angles in wrapped {
+    for at in 0..3 { angles[at] = wrap_angle(angles[at], previous[at], slack) }
+  }
 
   wrapped.min_by(angles => [0, 1, 2].count(at => angles[at] != previous[at]))
     else panic("there's always a candidate")
